@@ -1,0 +1,19 @@
+# Notes
+
+## Open questions
+- Messages are numbered without limit, but N in an event stops at 999,999,999. A later message would be sent, and could never be delivered or dropped. The program follows both lines as they're written.
+- BASE stops at 999,999, so a flight that reaches revision 1,000,000 can't be amended again. That is also followed as it's written.
+
+## What must always hold
+1. Nobody agrees to a route that fails their own check, amends an old revision, or competes with one that they've already agreed to (P1).
+2. A route is committed only if dispatch, fuel and crew all said yes, and silence can't keep it open for ever (P2).
+3. Once a participant has activated or aborted an amendment, no late or repeated message changes that (P3).
+4. Nobody flies by an amendment that someone else aborted, or that the coordinator hasn't committed (P4).
+5. A participant that said yes keeps its word, and the flight's lock, until it's told the decision (P5).
+6. When the faults stop, every amendment ends up active everywhere or aborted everywhere (P6).
+7. The same revision of a flight is the same route for everyone (P7).
+
+## Other rules
+- A line of only spaces is blank. A CR, a tab or a byte-order mark is a bad byte, so input with CR LF endings is malformed.
+- REASON appears only on `state` lines. `already` and `show` print a bare `aborted`.
+- If standard input can't be read, the run ends with exit code 1 and the cause on standard error.
