@@ -1,0 +1,40 @@
+// The terms that the coordinator and the participants share.
+
+// The participants, in the order that the coordinator sends to them.
+pub type Role = dispatch | fuel | crew
+
+pub type Name = Text where 1 <= it.size <= 16 and it.bytes.all(b => is_alphanumeric(b))
+
+pub type Route = Text
+  where 1 <= it.size <= 200 and it.bytes.all(b => is_alphanumeric(b) or b == '-')
+
+pub type Amount = Int where 0 <= it <= 1_000_000
+pub type Base = Int where 1 <= it <= 999_999
+pub type Revision = Int where 1 <= it <= 1_000_000
+
+fn is_alphanumeric(byte: u8) -> Bool { byte.is_letter() or byte.is_digit() }
+
+pub data Amendment {
+  id: Name,
+  flight: Name,
+  base: Base,
+  route: Route,
+  fuel: Amount,
+  minutes: Amount,
+}
+
+// One participant's copy of a flight. `lock` is the ID of the amendment that's prepared for it.
+pub data Flight {
+  revision: Revision = 1,
+  route: Route,
+  lock: Name? = none,
+  fuel_cap: Amount,
+  duty_cap: Amount,
+}
+
+pub type Vote = yes | no
+pub type Decision = commit | abort
+pub type ParticipantState = prepared | active | aborted
+
+// Why a node aborted an amendment.
+pub type Reason = busy | stale | unchanged | fuel | duty | decision | vote | timeout | restart

@@ -1,0 +1,91 @@
+// The protocol's three decisions, as pure functions. Their claims are P1, P2 and P3 of SPEC.md.
+import ./protocol { Amendment, Decision, Flight, ParticipantState, Reason, Role, Vote }
+
+const timeout_age = 3
+
+pub type Verdict = yes | no(Reason)
+
+// A vote for each participant, at the position of its Role.
+pub type Votes = [Vote?; 3]
+
+// The vote function (R4): how a participant answers an amendment that it hasn't seen before.
+pub fn vote(role: Role, flight: Flight, amendment: Amendment) -> Verdict {
+  spec is_free = flight.lock is none or flight.lock == amendment.id
+  spec is_current = amendment.base == flight.revision
+  spec passes_own_check = match role {
+    :dispatch => amendment.route != flight.route
+    :fuel => amendment.fuel <= flight.fuel_cap
+    :crew => amendment.minutes <= flight.duty_cap
+  }
+
+  spec fails_only_own_check = is_free and is_current and not passes_own_check
+
+  claim (result == :yes) == (is_free and is_current and passes_own_check)
+  claim (result == :no(:busy)) == not is_free
+  claim (result == :no(:stale)) == (is_free and not is_current)
+  claim (result == :no(:unchanged)) == (fails_only_own_check and role == :dispatch)
+  claim (result == :no(:fuel)) == (fails_only_own_check and role == :fuel)
+  claim (result == :no(:duty)) == (fails_only_own_check and role == :crew)
+
+  if flight.lock is some(holder) and holder != amendment.id { return :no(:busy) }
+  if amendment.base != flight.revision { return :no(:stale) }
+  match role {
+    :dispatch if amendment.route == flight.route => :no(:unchanged)
+    :fuel if amendment.fuel > flight.fuel_cap => :no(:fuel)
+    :crew if amendment.minutes > flight.duty_cap => :no(:duty)
+    :dispatch | :fuel | :crew => :yes
+  }
+}
+
+// The decision function (R6). Returns none if the amendment stays open.
+pub fn decide(votes: Votes, age: Int) -> Decision? {
+  spec all_yes = votes[0] == :yes and votes[1] == :yes and votes[2] == :yes
+  spec any_no = votes[0] == :no or votes[1] == :no or votes[2] == :no
+
+  claim (result == :commit) == all_yes
+  claim (result == :abort) == (any_no or (not all_yes and age >= 3))
+  claim (result is none) == (not any_no and not all_yes and age < 3)
+
+  if votes.any(held => held == :no) { return :abort }
+  if votes.all(held => held == :yes) { return :commit }
+  if age >= timeout_age { :abort } else { none }
+}
+
+// The decision-receipt function (R7). The state of an amendment that was never seen is none.
+pub fn state_after(state: ParticipantState?, decision: Decision) -> ParticipantState? {
+  claim (result == :active) == (state == :active or (state == :prepared and decision == :commit))
+  claim (result == :aborted)
+    == (state == :aborted or (decision == :abort and (state == :prepared or state is none)))
+  claim if result != :active and result != :aborted { result == state }
+
+  match (state, decision) {
+    (some(:prepared), :commit) => :active
+    (some(:prepared) | none, :abort) => :aborted
+    else => state
+  }
+}
+
+// The hazard in SPEC.md's Purpose: whatever each participant's copy of the flight is, votes that
+// came from `vote` never commit a route that's short of fuel or too long for its crew, nor one that
+// amends different revisions at different participants.
+pub proof fn unflyable_route_is_never_committed(
+  copies: [Flight; 3],
+  amendment: Amendment,
+  votes: Votes,
+  age: Int,
+) {
+  require every role: Role {
+    if votes[Int(role)] == :yes { vote(role, copies[Int(role)], amendment) == :yes }
+  }
+
+  claim if decide(votes, age) == :commit {
+    amendment.fuel <= copies[Int(Role.fuel)].fuel_cap
+      and amendment.minutes <= copies[Int(Role.crew)].duty_cap
+      and every flight in copies { flight.revision == amendment.base }
+  }
+}
+
+// A second decision, even a contrary one, never undoes what a first one did.
+pub proof fn outcome_is_final(state: ParticipantState, first: Decision, second: Decision) {
+  claim state_after(state_after(state, first), second) == state_after(state, first)
+}
