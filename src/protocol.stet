@@ -38,3 +38,22 @@ pub type ParticipantState = prepared | active | aborted
 
 // Why a node aborted an amendment.
 pub type Reason = busy | stale | unchanged | fuel | duty | decision | vote | timeout | restart
+
+// A state that a node has just moved an amendment to.
+pub type Change = open | committed | prepared | active | aborted(Reason)
+
+pub type Node = coord | participant(Role)
+
+// A prepare is sent many times, so its copies share one Amendment.
+pub type Request = prepare(Frozen<Amendment>) | decision(Name, Decision)
+pub type Reply = vote(Vote) | ack | query
+
+// Every message has the coordinator at one end, so it only names the participant at the other.
+pub type Message = request(Role, Request) | reply(Role, Name, Reply)
+
+// What a node did in one step. Nodes return these in order, for the driver to send and print.
+pub type Effect =
+  | changed(Node, Name, Change)
+  | voted(Name, Role, Vote)
+  | acked(Name, Role)
+  | sent(Message)
