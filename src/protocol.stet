@@ -57,3 +57,17 @@ pub type Effect =
   | voted(Name, Role, Vote)
   | acked(Name, Role)
   | sent(Message)
+
+pub fn Message.sender(self) -> Node {
+  match self {
+    :request(_, _) => :coord
+    :reply(role, _, _) => :participant(role)
+  }
+}
+
+pub fn Message.receiver(self) -> Node {
+  match self {
+    :request(role, _) => :participant(role)
+    :reply(_, _, _) => :coord
+  }
+}

@@ -1,0 +1,40 @@
+// The simulated network: the pool of messages, and which nodes can be reached.
+import ./protocol { Message, Node }
+
+pub type Network {
+  // Message N is at N - 1, and is none once it has been dropped.
+  pool: List<Message?> = [],
+  down: Set<Node> = Set(),
+
+  // One side of the split. It's empty if there's none, which puts every node on the other.
+  side: List<Node> = [],
+}
+
+pub fn Network.new() -> Network { Network {} }
+
+// Returns the message's number.
+pub fn Network.send(edit self, take message: Message) -> Int {
+  @pool.push(message)
+  @pool.size
+}
+
+// Returns none if the message was never sent, or has been dropped.
+pub fn Network.message(self, number: Size) -> Message? { try @pool.get(number - 1) }
+
+// Returns false if there's no such message.
+pub fn Network.drop(edit self, number: Size) -> Bool {
+  edit slot = @pool.get(number - 1) else return false
+  slot.take() is not none
+}
+
+// R3. It doesn't matter whether the sender is down.
+pub fn Network.is_blocked(self, message: Message) -> Bool {
+  @is_down(message.receiver()) or @side.has(message.sender()) != @side.has(message.receiver())
+}
+
+pub fn Network.is_down(self, node: Node) -> Bool { @down.has(node) }
+pub fn Network.take_down(edit self, node: Node) { @down.add(node) }
+pub fn Network.bring_up(edit self, node: Node) { @down.swap_remove(node) }
+
+pub fn Network.split(edit self, side: [Node]) { @side = side }
+pub fn Network.heal(edit self) { @side.clear() }
