@@ -44,6 +44,10 @@ pub type Change = open | committed | prepared | active | aborted(Reason)
 
 pub type Node = coord | participant(Role)
 
+pub fn Node.from_name(name: Str) -> Node? {
+  if name == "coord" { :coord } else { :participant(try Role.from_name(name)) }
+}
+
 // A prepare is sent many times, so its copies share one Amendment.
 pub type Request = prepare(Frozen<Amendment>) | decision(Name, Decision)
 pub type Reply = vote(Vote) | ack | query

@@ -1,0 +1,90 @@
+// The driver's events, and how each is read from a line of input.
+import ./protocol { Amendment, Amount, Base, Flight, Name, Node, Route }
+
+pub type MessageNumber = Int where 1 <= it <= 999_999_999
+
+pub type Event =
+  | flight(Name, Flight)
+  | propose(Amendment)
+  | deliver(MessageNumber)
+  | drop(MessageNumber)
+  | tick(Node)
+  | crash(Node)
+  | restart(Node)
+  | split(List<Node>)
+  | heal
+  | show(Node)
+
+pub type BadLine = missing | malformed
+
+// The word that begins an event, and how many fields follow it.
+table Word | min_fields: Int | max_fields: Int {
+  flight   | 4               | 4
+  propose  | 6               | 6
+  deliver  | 1               | 1
+  drop     | 1               | 1
+  tick     | 1               | 1
+  crash    | 1               | 1
+  restart  | 1               | 1
+  split    | 1               | 3
+  heal     | 0               | 0
+  show     | 1               | 1
+}
+
+// Takes a line without its LF. Returns none if it's blank.
+pub fn parse(line: [u8]) -> Event? {
+  if not line.all(byte => 32 <= byte <= 126) { fail BadLine.malformed }
+
+  text = line.utf8() else panic("printable ASCII is UTF-8")
+  var words = text.words()
+  word = Word.from_name(try words.next()) else fail BadLine.malformed
+  fields = words.list()
+  if fields.size < word.min_fields { fail BadLine.missing }
+  if fields.size > word.max_fields { fail BadLine.malformed }
+
+  parse_fields(word, fields) else fail BadLine.malformed
+}
+
+fn parse_fields(word: Word, fields: [Str]) -> Event? {
+  require fields.size >= word.min_fields
+
+  match word {
+    :flight => :flight(try Name.of(fields[0]), Flight {
+      route: try Route.of(fields[1]),
+      fuel_cap: try Amount.of(try parse_number(fields[2])),
+      duty_cap: try Amount.of(try parse_number(fields[3])),
+    })
+    :propose => :propose(Amendment {
+      id: try Name.of(fields[0]),
+      flight: try Name.of(fields[1]),
+      base: try Base.of(try parse_number(fields[2])),
+      route: try Route.of(fields[3]),
+      fuel: try Amount.of(try parse_number(fields[4])),
+      minutes: try Amount.of(try parse_number(fields[5])),
+    })
+    :deliver => :deliver(try MessageNumber.of(try parse_number(fields[0])))
+    :drop => :drop(try MessageNumber.of(try parse_number(fields[0])))
+    :tick => :tick(try Node.from_name(fields[0]))
+    :crash => :crash(try Node.from_name(fields[0]))
+    :restart => :restart(try Node.from_name(fields[0]))
+    :split => :split(try parse_side(fields))
+    :heal => :heal
+    :show => :show(try Node.from_name(fields[0]))
+  }
+}
+
+fn parse_number(field: Str) -> u64? {
+  if field.size > 1 and field.starts_with("0") { return none }
+  field.to_u64()
+}
+
+fn parse_side(fields: [Str]) -> List<Node>? {
+  var side = List<Node>()
+  for field in fields {
+    node = try Node.from_name(field)
+    if side.has(node) { return none }
+    side.push(node)
+  }
+
+  side
+}
