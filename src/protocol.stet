@@ -44,6 +44,13 @@ pub type Change = open | committed | prepared | active | aborted(Reason)
 
 pub type Node = coord | participant(Role)
 
+pub fn Node.name(self) -> Str {
+  match self {
+    :coord => "coord"
+    :participant(role) => role.name
+  }
+}
+
 pub fn Node.from_name(name: Str) -> Node? {
   if name == "coord" { :coord } else { :participant(try Role.from_name(name)) }
 }

@@ -1,0 +1,143 @@
+// The four nodes and the network between them, stepped one event at a time.
+import arrays
+import ./coordinator { Coordinator }
+import ./events { Event, MessageNumber }
+import ./network { Network }
+import ./output
+import ./participant { Participant }
+import ./protocol { Amendment, Effect, Flight, Name, Node, Role }
+
+pub type Cluster {
+  coord: Coordinator,
+  participants: [Participant; 3],  // Each is at the position of its Role.
+  network: Network,
+}
+
+// An event is refused before it has changed anything.
+type Refusal = exists | down | up | conflict | unknown | missing
+
+pub fn Cluster.new() -> Cluster {
+  Cluster {
+    coord: Coordinator(),
+    participants: arrays.map(Role.all, role => Participant(role)),
+    network: Network(),
+  }
+}
+
+// Returns the lines to print.
+pub fn Cluster.apply(edit self, event: Event) -> List<Text> {
+  @attempt(event) catch refusal { ["refused {refusal.name}"] }
+}
+
+fn Cluster.attempt(edit self, event: Event) -> List<Text> {
+  match event {
+    :flight(name, flight) => [@add_flight(name, flight)]
+    :propose(amendment) => @propose(amendment)
+    :deliver(number) => @deliver(number)
+    :drop(number) => [@drop(number)]
+    :tick(node) => @tick(node)
+    :crash(node) => [@crash(node)]
+    :restart(node) => @restart(node)
+    :split(side) => {
+      @network.split(side)
+      ["split"]
+    }
+    :heal => {
+      @network.heal()
+      ["healed"]
+    }
+    :show(node) => @show(node)
+  }
+}
+
+fn Cluster.has_flight(self, name: Name) -> Bool {
+  @participants.all(node => node.flights.has(name))
+}
+
+fn Cluster.add_flight(edit self, name: Name, flight: Flight) -> Text {
+  if @has_flight(name) { fail Refusal.exists }
+
+  for edit node in @participants { node.add_flight(name, flight) }
+  "flight {name} {flight.revision}"
+}
+
+// R2.
+fn Cluster.propose(edit self, amendment: Amendment) -> List<Text> {
+  if @network.is_down(:coord) { fail Refusal.down }
+  if @coord.records.get(amendment.id) is some(record) {
+    if record.amendment.value != amendment { fail Refusal.conflict }
+    return ["already {amendment.id} {output.coordinator_state(record.decision)}"]
+  }
+
+  if not @has_flight(amendment.flight) { fail Refusal.unknown }
+
+  @carry_out(@coord.accept(amendment))
+}
+
+// R3.
+fn Cluster.deliver(edit self, number: MessageNumber) -> List<Text> {
+  message = @network.message(number) else fail Refusal.missing
+  if @network.is_blocked(message) { return ["blocked {number}"] }
+
+  effects = match message {
+    :request(role, request) => @participants[Int(role)].receive(request)
+    :reply(role, id, reply) => @coord.receive(role, id, reply)
+  }
+
+  if effects.is_empty() { ["ignored {number}"] } else { @carry_out(effects) }
+}
+
+fn Cluster.drop(edit self, number: MessageNumber) -> Text {
+  if not @network.drop(number) { fail Refusal.missing }
+  "dropped {number}"
+}
+
+// R9.
+fn Cluster.tick(edit self, node: Node) -> List<Text> {
+  if @network.is_down(node) { fail Refusal.down }
+
+  effects = match node {
+    :coord => @coord.tick()
+    :participant(role) => @participants[Int(role)].tick()
+  }
+
+  if effects.is_empty() { ["idle {node.name()}"] } else { @carry_out(effects) }
+}
+
+fn Cluster.crash(edit self, node: Node) -> Text {
+  if @network.is_down(node) { fail Refusal.down }
+
+  @network.take_down(node)
+  if node is :coord { @coord.crash() }
+  "crashed {node.name()}"
+}
+
+// R10.
+fn Cluster.restart(edit self, node: Node) -> List<Text> {
+  if not @network.is_down(node) { fail Refusal.up }
+
+  @network.bring_up(node)
+  var lines: List<Text> = ["restarted {node.name()}"]
+  if node is :coord { lines += @carry_out(@coord.restart()) }
+  lines
+}
+
+fn Cluster.show(self, node: Node) -> List<Text> {
+  status = if @network.is_down(node) { "down" } else { "up" }
+  details = match node {
+    :coord => output.coordinator_lines(@coord)
+    :participant(role) => output.participant_lines(@participants[Int(role)])
+  }
+
+  ["node {node.name()} {status}"] + details
+}
+
+// Puts a node's messages in the pool, and returns a line for each of its effects.
+fn Cluster.carry_out(edit self, effects: [Effect]) -> List<Text> {
+  effects.map(effect => match effect {
+    :changed(node, id, change) => output.state_line(node, id, change)
+    :voted(id, role, vote) => "vote {id} {role.name} {vote.name}"
+    :acked(id, role) => "acked {id} {role.name}"
+    :sent(message) => output.sent_line(@network.send(message), message)
+  })
+}
