@@ -8,8 +8,8 @@ import ./participant { Participant }
 import ./protocol { Amendment, Effect, Flight, Name, Node, Role }
 
 pub type Cluster {
-  coord: Coordinator,
-  participants: [Participant; 3],  // Each is at the position of its Role.
+  pub readonly coord: Coordinator,
+  pub readonly participants: [Participant; 3],  // Each is at the position of its Role.
   network: Network,
 }
 

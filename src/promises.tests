@@ -1,0 +1,109 @@
+// P4 to P7 of SPEC.md, which are about the whole cluster.
+import ./adversary { Adversary }
+import ./cluster { Cluster }
+import ./events
+import ./participant { Participant }
+import ./protocol { Reason }
+
+// A cluster whose safety is checked after every event.
+type Run { nodes: Cluster = Cluster(), sent: List<Text> = [] }  // Each is "FROM TO KIND ID".
+
+fn Run.step(edit self, line: Str) -> ignorable List<Text> {
+  event = events.parse(line) else panic("the line is blank")
+  before = copy @nodes.participants
+  answers = @nodes.apply(event)
+  for answer in answers {
+    if answer.starts_with("sent ") { @sent.push(answer.words().list()[2..].join(" ")) }
+  }
+
+  arrived = not answers[0].starts_with("refused") and not answers[0].starts_with("blocked")
+  delivered: Text? = if event is :deliver(number) and arrived { @sent[number - 1] } else { none }
+  for at, node in @nodes.participants {
+    @expect_agreement(node)
+    @expect_still_prepared(before[at], node, delivered)
+    @expect_same_routes(node)
+  }
+
+  answers
+}
+
+// P4.
+fn Run.expect_agreement(self, node: Participant) {
+  for id, state in node.states {
+    if state != :active { continue }
+    expect @nodes.coord.records[id].decision == :commit
+    expect @nodes.participants.all(other => other.states.get(id) != :aborted)
+  }
+}
+
+// P5.
+fn Run.expect_still_prepared(self, before: Participant, after: Participant, delivered: Text?) {
+  for id, state in before.states {
+    if state != :prepared { continue }
+    if ["commit", "abort"].any(kind => delivered == "coord {after.role.name} {kind} {id}") {
+      continue
+    }
+
+    expect after.states[id] == :prepared
+    expect after.flights[@nodes.coord.records[id].amendment.flight].lock == id
+  }
+}
+
+// P7.
+fn Run.expect_same_routes(self, node: Participant) {
+  for name, flight in node.flights {
+    for other in @nodes.participants {
+      theirs = other.flights[name]
+      expect theirs.revision != flight.revision or theirs.route == flight.route
+    }
+  }
+}
+
+// P6. Every earlier message counts as lost. One tick is enough when all that follows is delivered.
+fn Run.expect_recovery(edit self) {
+  var delivered_count = @sent.size
+  for node in ["coord", "dispatch", "fuel", "crew"] { @step("restart {node}") }
+  @step("heal")
+  @step("tick coord")
+  while delivered_count < @sent.size {
+    delivered_count += 1
+    @step("deliver {delivered_count}")
+  }
+
+  participants = @nodes.participants
+  for id, _ in @nodes.coord.records {
+    expect participants.all(node => node.states.get(id) == :active)
+      or participants.all(node => node.states.get(id) == :aborted)
+  }
+
+  expect participants.all(node => node.flights.all((_, flight) => flight.lock is none))
+  expect @step("tick coord") == ["idle coord"]
+}
+
+test "random faults never break agreement, and everything settles after them" (seed: u32) {
+  var run = Run {}, player = Adversary(seed)
+  for _ in 0..400 { player.observe(run.step(player.next_line())) }
+  run.expect_recovery()
+}
+
+test "the random runs reach every outcome, and amend a flight more than once" {
+  var printed = "", highest_revision = 1
+  for seed in 0..10 {
+    var run = Run {}, player = Adversary(u32(seed))
+    for _ in 0..400 {
+      answers = run.step(player.next_line())
+      player.observe(answers)
+      printed += answers.join("\n") + "\n"
+    }
+
+    for _, flight in run.nodes.participants[0].flights {
+      highest_revision = max(highest_revision, flight.revision)
+    }
+  }
+
+  expect highest_revision >= 3
+  for reason in Reason.all { expect printed.contains("aborted {reason.name}") }
+  for answer in ["already", "refused conflict", "blocked", "ignored", "dropped"] {
+    expect printed.contains(answer)
+  }
+}
