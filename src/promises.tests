@@ -107,3 +107,46 @@ test "the random runs reach every outcome, and amend a flight more than once" {
     expect printed.contains(answer)
   }
 }
+
+// All that the future of a run with the one amendment A depends on. Copies of a message act alike.
+fn Run.fingerprint(self) -> Text {
+  tally = @nodes.coord.tally("A")
+  votes = tally.votes.map(vote => vote?.name else "-")
+  states = @nodes.participants.map(node => node.states.get("A")?.name else "-")
+  decision = @nodes.coord.records["A"].decision?.name else "-"
+  "{decision} {votes} {tally.acks} {tally.age} {states} {Set.of(@sent).keys().sorted()}"
+}
+
+// Drops, splits and a participant's crashes only keep a message from being delivered, so trying
+// every order of these moves covers them too.
+fn Run.moves(self) -> List<Text> {
+  var moves: List<Text> = ["crash coord\nrestart coord"]
+  for node in ["coord", "dispatch", "fuel", "crew"] { moves.push("tick {node}") }
+  for at, message in @sent {
+    if @sent.find(message) == at { moves.push("deliver {at + 1}") }
+  }
+
+  moves
+}
+
+test "every state that one amendment can reach is safe, and can settle" {
+  set_time_limit(120s)
+  var start = Run {}
+  start.step("flight F R0 100 60")
+  start.step("propose A F 1 R1 {each(100, 101)} 60")
+
+  var seen = Set.of([start.fingerprint()]), waiting = Deque<Run>()
+  waiting.push_back(start)
+  while waiting.pop_front() is some(run) {
+    for move in run.moves() {
+      var next = copy run
+      for line in move.lines() { next.step(line) }
+      if seen.add(next.fingerprint()) { waiting.push_back(next) }
+    }
+
+    var recovering = copy run
+    recovering.expect_recovery()
+  }
+
+  expect seen.size > 1000  // The search must not stop early.
+}
