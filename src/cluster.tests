@@ -1,5 +1,5 @@
 fn Cluster.run(edit self, line: Str) -> List<Text> {
-  @apply(events.parse(line) else panic("the line is blank"))
+  @apply(events.parse(line) else panic("the line has an event"))
 }
 
 // Messages 1 to 3 are the prepares for A1.

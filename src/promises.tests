@@ -9,7 +9,7 @@ import ./protocol { Reason }
 type Run { nodes: Cluster = Cluster(), sent: List<Text> = [] }  // Each is "FROM TO KIND ID".
 
 fn Run.step(edit self, line: Str) -> ignorable List<Text> {
-  event = events.parse(line) else panic("the line is blank")
+  event = events.parse(line) else panic("the line has an event")
   before = copy @nodes.participants
   answers = @nodes.apply(event)
   for answer in answers {
