@@ -16,4 +16,4 @@
 ## Other rules
 - A line of only spaces is blank. A CR, a tab or a byte-order mark is a bad byte, so input with CR LF endings is malformed.
 - REASON appears only on `state` lines. `already` and `show` print a bare `aborted`.
-- If standard input can't be read, the run ends with exit code 1 and the cause on standard error.
+- If standard input can't be read, the run ends with exit code 1, and if standard output can't be written, with 101. Both say why on standard error.
