@@ -1,5 +1,4 @@
 // The four nodes and the network between them, stepped one event at a time.
-import arrays
 import ./coordinator { Coordinator }
 import ./events { Event, MessageNumber }
 import ./network { Network }
@@ -19,7 +18,7 @@ type Refusal = exists | down | up | conflict | unknown | missing
 pub fn Cluster.new() -> Cluster {
   Cluster {
     coord: Coordinator(),
-    participants: arrays.map(Role.all, role => Participant(role)),
+    participants: [Participant(:dispatch), Participant(:fuel), Participant(:crew)],
     network: Network(),
   }
 }
