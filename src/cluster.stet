@@ -4,7 +4,7 @@ import ./events { Event, MessageNumber }
 import ./network { Network }
 import ./output
 import ./participant { Participant }
-import ./protocol { Amendment, Effect, Flight, Name, Node, Role }
+import ./protocol { Amendment, Effect, Name, NewFlight, Node, Role }
 
 pub type Cluster {
   pub readonly coord: Coordinator,
@@ -53,7 +53,7 @@ fn Cluster.has_flight(self, name: Name) -> Bool {
   @participants.all(node => node.flights.has(name))
 }
 
-fn Cluster.add_flight(edit self, name: Name, flight: Flight) -> Text {
+fn Cluster.add_flight(edit self, name: Name, flight: NewFlight) -> Text {
   if @has_flight(name) { fail Refusal.exists }
 
   for edit node in @participants { node.add_flight(name, flight) }

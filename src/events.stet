@@ -1,10 +1,10 @@
 // The driver's events, and how each is read from a line of input.
-import ./protocol { Amendment, Amount, Base, Flight, Name, Node, Route }
+import ./protocol { Amendment, Amount, Base, Flight, Name, NewFlight, Node, Route }
 
 pub type MessageNumber = Int where 1 <= it <= 999_999_999
 
 pub type Event =
-  | flight(Name, Flight)
+  | flight(Name, NewFlight)
   | propose(Amendment)
   | deliver(MessageNumber)
   | drop(MessageNumber)

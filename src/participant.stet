@@ -1,6 +1,7 @@
 // Dispatch, fuel planning or crew briefing. All of a participant's state survives a crash.
 import ./protocol {
-  Amendment, Decision, Effect, Flight, Name, ParticipantState, Reply, Request, Role, Change,
+  Amendment, Decision, Effect, Flight, Message, Name, NewFlight, ParticipantState, Reply, Request,
+  Role, Change,
 }
 import ./rules
 
@@ -10,15 +11,34 @@ pub type Participant {
   pub readonly states: Map<Name, ParticipantState> = Map(),
 
   // A commit only carries an ID, so a prepared amendment is kept until its decision comes.
-  prepared: Map<Name, Frozen<Amendment>> = Map(),
+  pub readonly prepared: Map<Name, Frozen<Amendment>> = Map(),
 }
   claim every id: Name { @prepared.has(id) == (@states.get(id) == :prepared) }
-  // A prepared amendment always holds its flight's lock.
-  claim every id, amendment in @prepared { @flights.get(amendment.flight)?.lock == id }
+  // A prepared amendment always holds its flight's lock, and amends the current revision.
+  claim every id, amendment in @prepared {
+    @flights.get(amendment.flight) is some(flight)
+      and flight.lock == id
+      and flight.revision == amendment.base
+  }
+  // A lock always belongs to an amendment that's prepared for that flight, so none is left behind.
+  claim every name, flight in @flights {
+    if flight.lock is some(id) { @prepared.get(id)?.flight == name }
+  }
+
+// Whether this participant's state bears out a message that's sent in its name.
+pub spec fn Participant.stands_by(self, message: Message) -> Bool {
+  :reply(sender, id, reply) = message else return false
+  state: ParticipantState? = @states.get(id)
+  sender == @role and match reply {
+    :vote(:yes) | :query => state == :prepared
+    :vote(:no) => state == :aborted
+    :ack => state == :active or state == :aborted
+  }
+}
 
 pub fn Participant.new(role: Role) -> Participant { Participant { role } }
 
-pub fn Participant.add_flight(edit self, name: Name, flight: Flight) {
+pub fn Participant.add_flight(edit self, name: Name, flight: NewFlight) {
   require not @flights.has(name)
 
   @flights[name] = flight
@@ -32,6 +52,52 @@ pub fn Participant.receive(edit self, request: Request) -> List<Effect> {
       or (before == :prepared and request is :decision(decided, _) and decided == id)
   }
 
+  // Only the commit of the amendment that holds a flight's lock changes its revision or its route.
+  // They become that amendment's. Caps never change.
+  claim every name, before in old @flights {
+    @flights.get(name) is some(after)
+      and after.fuel_cap == before.fuel_cap
+      and after.duty_cap == before.duty_cap
+      and if request is :decision(id, :commit) and before.lock == id {
+        (old @prepared).get(id) is some(amendment)
+          and after.revision == amendment.base + 1
+          and after.route == amendment.route
+      } else {
+        after.revision == before.revision and after.route == before.route
+      }
+  }
+
+  // A decision has the effect that P3 gives it.
+  claim if request is :decision(id, decision) {
+    @states.get(id) == rules.state_after((old @states).get(id), decision)
+  }
+
+  // A new amendment is prepared if P1 gives it a yes, and is otherwise aborted.
+  claim if request is :prepare(amendment) and not (old @states).has(amendment.id) {
+    (old @flights).get(amendment.flight) is some(flight)
+      and if rules.vote(@role, flight, amendment.value) == :yes {
+        @prepared.get(amendment.id) == amendment
+      } else {
+        @states.get(amendment.id) == :aborted
+      }
+  }
+
+  // Every reply is true of the state that the request has left.
+  claim every effect in result {
+    if effect is :sent(message) { @stands_by(message) }
+  }
+
+  // A prepare is answered with a vote unless it's active, and a followed decision with an ack.
+  claim match request {
+    :prepare(amendment) => match @states.get(amendment.id) {
+      some(:prepared) => result.last() == :sent(:reply(@role, amendment.id, :vote(:yes)))
+      some(:aborted) => result.last() == :sent(:reply(@role, amendment.id, :vote(:no)))
+      else => result.is_empty()
+    }
+    :decision(id, decision) => (result.last() == :sent(:reply(@role, id, :ack)))
+      == (@states.get(id) == if decision == :commit { :active } else { :aborted })
+  }
+
   match request {
     :prepare(amendment) => @receive_prepare(amendment)
     :decision(id, decision) => @receive_decision(id, decision)
@@ -40,6 +106,8 @@ pub fn Participant.receive(edit self, request: Request) -> List<Effect> {
 
 // Asks the coordinator about each prepared amendment (R9).
 pub fn Participant.tick(self) -> List<Effect> {
+  claim every effect in result { effect is :sent(message) and @stands_by(message) }
+
   @prepared.keys().sorted().map(id => @send(id, :query))
 }
 

@@ -32,6 +32,9 @@ pub data Flight {
   duty_cap: Amount,
 }
 
+// A flight as it's set up.
+pub type NewFlight = Flight where it.revision == 1 and it.lock is none
+
 pub type Vote = yes | no
 pub type Decision = commit | abort
 pub type ParticipantState = prepared | active | aborted
