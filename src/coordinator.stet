@@ -1,6 +1,6 @@
 // The coordinator, which collects the votes on each amendment and decides it.
 import sorted { SortedSet }
-import ./protocol { Amendment, Change, Decision, Effect, Name, Reason, Reply, Role, Vote }
+import ./protocol { Amendment, Change, Decision, Effect, Message, Name, Reason, Reply, Role, Vote }
 import ./rules
 
 // An amendment's place in the order of acceptance, which is its position in `records`.
@@ -23,22 +23,71 @@ pub type Coordinator {
   unsettled: SortedSet<Position> = SortedSet(),
   first_since_restart: Position = 0,
 }
+  claim every id, record in @records { record.amendment.id == id }
+  // A new amendment can't inherit a tally.
+  claim every position, _ in @tallies { 0 <= position < @records.size }
+  claim 0 <= @first_since_restart <= @records.size
+  claim every position in 0..@first_since_restart {
+    @records.value_at(position).decision is not none
+  }
+  claim every pub method { keeps_records(old self, self) }
+  // So an amendment is committed only if a yes has come from each of the three.
+  claim every pub method except [receive] { gains_no_yes(old self, self) }
 
-pub fn Coordinator.new() -> Coordinator { Coordinator {} }
-
-// Whether every decision that was made before still stands.
-spec fn keeps_decisions(before: Coordinator, after: Coordinator) -> Bool {
+// Whether every amendment that was accepted, and every decision that was made, still stands.
+pub spec fn keeps_records(before: Coordinator, after: Coordinator) -> Bool {
   every id, record in before.records {
-    record.decision is none or after.records.get(id)?.decision == record.decision
+    after.records.get(id) is some(kept)
+      and kept.amendment == record.amendment
+      and (record.decision is none or kept.decision == record.decision)
   }
 }
+
+pub spec fn Coordinator.held_tally(self, id: Name) -> Tally {
+  position = @records.position(id) else return Tally {}
+  @tallies.get(position) else Tally {}
+}
+
+// Whether the coordinator relies on a yes from this participant: it holds that vote on an open
+// amendment, or it has committed the amendment.
+pub spec fn Coordinator.relies_on_yes(self, role: Role, id: Name) -> Bool {
+  match @records.get(id)?.decision {
+    some(decision) => decision == :commit
+    none => @held_tally(id).votes[Int(role)] == :yes
+  }
+}
+
+spec fn gains_no_yes(before: Coordinator, after: Coordinator) -> Bool {
+  every role: Role {
+    every id: Name {
+      if after.relies_on_yes(role, id) { before.relies_on_yes(role, id) }
+    }
+  }
+}
+
+// Whether the records bear out a message that's sent in the coordinator's name.
+pub spec fn Coordinator.stands_by(self, message: Message) -> Bool {
+  match message {
+    :request(_, :prepare(amendment)) => @records.get(amendment.id)?.amendment == amendment
+    :request(_, :decision(id, decision)) => @records.get(id)?.decision == decision
+    :reply(_, _, _) => false
+  }
+}
+
+spec fn Coordinator.stands_by_all(self, effects: [Effect]) -> Bool {
+  every effect in effects {
+    if effect is :sent(message) { @stands_by(message) }
+  }
+}
+
+pub fn Coordinator.new() -> Coordinator { Coordinator {} }
 
 pub fn Coordinator.tally(self, id: Name) -> Tally { @tallies.get(@position(id)) else Tally {} }
 
 // Opens a new amendment (R2).
 pub fn Coordinator.accept(edit self, amendment: Amendment) -> List<Effect> {
   require not @records.has(amendment.id)
-  claim keeps_decisions(old self, self)
+  claim @stands_by_all(result)
 
   record = Record { amendment: Frozen.of(amendment) }
   _ = @unsettled.add(@records.size)
@@ -48,7 +97,27 @@ pub fn Coordinator.accept(edit self, amendment: Amendment) -> List<Effect> {
 
 // Returns no effects if the reply is ignored (R5, R8).
 pub fn Coordinator.receive(edit self, sender: Role, id: Name, reply: Reply) -> List<Effect> {
-  claim keeps_decisions(old self, self)
+  // A participant's first vote on an open amendment is counted, and P2 decides from the new tally.
+  claim if reply is :vote(vote) and (old @records)[id].decision is none {
+    held = (old self).held_tally(id).votes
+    tally = @held_tally(id)
+    if held[Int(sender)] is none {
+      tally.votes[Int(sender)] == vote
+        and @records[id].decision == rules.decide(tally.votes, tally.age)
+    }
+  }
+
+  // The only yes that it gains is the one that has just come.
+  claim every role: Role {
+    every other: Name {
+      if @relies_on_yes(role, other) {
+        (old self).relies_on_yes(role, other)
+          or (role == sender and other == id and reply == :vote(:yes))
+      }
+    }
+  }
+
+  claim @stands_by_all(result)
 
   match reply {
     :vote(vote) => @receive_vote(sender, id, vote)
@@ -59,7 +128,7 @@ pub fn Coordinator.receive(edit self, sender: Role, id: Name, reply: Reply) -> L
 
 // Ages the open amendments, and repeats every request that hasn't been answered (R9).
 pub fn Coordinator.tick(edit self) -> List<Effect> {
-  claim keeps_decisions(old self, self)
+  claim @stands_by_all(result)
 
   var effects = List<Effect>()
   for position in @unsettled.keys() { effects += @tick_amendment(position) }
@@ -68,15 +137,17 @@ pub fn Coordinator.tick(edit self) -> List<Effect> {
 
 // Forgets all votes, acks and ages (R1).
 pub fn Coordinator.crash(edit self) {
-  claim keeps_decisions(old self, self)
-
   for position, _ in @tallies { _ = @unsettled.add(position) }
   @tallies = Map()
 }
 
 // Aborts every open amendment (R10).
 pub fn Coordinator.restart(edit self) -> List<Effect> {
-  claim keeps_decisions(old self, self)
+  claim every id, record in old @records {
+    if record.decision is none { @records.get(id)?.decision == :abort }
+  }
+
+  claim @stands_by_all(result)
 
   var effects = List<Effect>()
   for position in @first_since_restart..@records.size {
