@@ -4,12 +4,50 @@ import ./events { Event, MessageNumber }
 import ./network { Network }
 import ./output
 import ./participant { Participant }
-import ./protocol { Amendment, Effect, Name, NewFlight, Node, Role }
+import ./protocol { Amendment, Effect, Message, Name, NewFlight, Node, Role }
 
 pub type Cluster {
   pub readonly coord: Coordinator,
   pub readonly participants: [Participant; 3],  // Each is at the position of its Role.
   network: Network,
+}
+  // P4. An amendment that's active anywhere is committed, and isn't aborted anywhere.
+  claim every node in @participants {
+    every id, state in node.states {
+      if state == :active {
+        @coord.records.get(id)?.decision == :commit
+          and every other in @participants { other.states.get(id) != :aborted }
+      }
+    }
+  }
+  // The rest are why that goes on holding, whichever message is delivered next.
+  claim every at, node in @participants { Int(node.role) == at and is_in_step(node, @coord) }
+  claim every slot in @network.pool {
+    if slot is some(message) { is_safe_to_deliver(message, @coord, @participants) }
+  }
+
+// Whether a participant has said yes to the amendment, and hasn't aborted it since.
+spec fn has_promised(node: Participant, id: Name) -> Bool {
+  node.states.get(id) == :prepared or node.states.get(id) == :active
+}
+
+// Whether the two mean the same amendment by an ID, and each yes that's relied on is still good.
+spec fn is_in_step(node: Participant, coord: Coordinator) -> Bool {
+  (every id, amendment in node.prepared { coord.records.get(id)?.amendment == amendment })
+    and every id: Name {
+      if coord.relies_on_yes(node.role, id) { has_promised(node, id) }
+    }
+}
+
+// What's true of a message from when it's sent, however late or often it's delivered. A no, an ack
+// or a query can't lead to a commit, so safety doesn't depend on those.
+spec fn is_safe_to_deliver(message: Message, coord: Coordinator, nodes: [Participant; 3]) -> Bool {
+  match message {
+    :request(_, _) => coord.stands_by(message)
+    :reply(role, id, :vote(:yes)) =>
+      has_promised(nodes[Int(role)], id) or coord.records.get(id)?.decision == :abort
+    :reply(_, _, _) => true
+  }
 }
 
 // An event is refused before it has changed anything.
@@ -133,6 +171,10 @@ fn Cluster.show(self, node: Node) -> List<Text> {
 
 // Puts a node's messages in the pool, and returns a line for each of its effects.
 fn Cluster.carry_out(edit self, effects: [Effect]) -> List<Text> {
+  proved require every effect in effects {
+    if effect is :sent(message) { is_safe_to_deliver(message, @coord, @participants) }
+  }
+
   effects.map(effect => match effect {
     :changed(node, id, change) => output.state_line(node, id, change)
     :voted(id, role, vote) => "vote {id} {role.name} {vote.name}"

@@ -3,7 +3,7 @@ import ./protocol { Message, Node }
 
 pub type Network {
   // Message N is at N - 1, and is none once it has been dropped.
-  pool: List<Message?> = [],
+  pub readonly pool: List<Message?> = [],
   down: Set<Node> = Set(),
 
   // One side of the split. It's empty if there's none, which puts every node on the other.

@@ -52,6 +52,12 @@ pub fn Participant.receive(edit self, request: Request) -> List<Effect> {
       or (before == :prepared and request is :decision(decided, _) and decided == id)
   }
 
+  // It only learns of the amendment that the request names, and never replaces a prepared one.
+  claim every id, _ in @states { (old @states).has(id) or id == request.id() }
+  claim every id, amendment in @prepared {
+    (old @prepared).get(id) == amendment or (request == :prepare(amendment) and amendment.id == id)
+  }
+
   // Only the commit of the amendment that holds a flight's lock changes its revision or its route.
   // They become that amendment's. Caps never change.
   claim every name, before in old @flights {

@@ -72,6 +72,14 @@ pub type Effect =
   | acked(Name, Role)
   | sent(Message)
 
+// The amendment that a request is about.
+pub spec fn Request.id(self) -> Name {
+  match self {
+    :prepare(amendment) => amendment.id
+    :decision(id, _) => id
+  }
+}
+
 pub fn Message.sender(self) -> Node {
   match self {
     :request(_, _) => :coord
