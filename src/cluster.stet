@@ -53,6 +53,28 @@ spec fn is_safe_to_deliver(message: Message, coord: Coordinator, nodes: [Partici
 // An event is refused before it has changed anything.
 type Refusal = exists | down | up | conflict | unknown | missing
 
+// The message that this event would get through to its receiver, if there is one.
+spec fn Cluster.delivered_by(self, event: Event) -> Message? {
+  :deliver(number) = event else return none
+  message = try @network.message(number)
+  if @network.is_blocked(message) { none } else { message }
+}
+
+spec fn stays_prepared(
+  before: [Participant; 3],
+  after: [Participant; 3],
+  delivered: Message?,
+) -> Bool {
+  every at, node in before {
+    every id, amendment in node.prepared {
+      (after[at].states.get(id) == :prepared
+          and after[at].flights.get(amendment.flight)?.lock == id)
+        or delivered == :request(node.role, :decision(id, :commit))
+        or delivered == :request(node.role, :decision(id, :abort))
+    }
+  }
+}
+
 pub fn Cluster.new() -> Cluster {
   Cluster {
     coord: Coordinator(),
@@ -63,10 +85,15 @@ pub fn Cluster.new() -> Cluster {
 
 // Returns the lines to print.
 pub fn Cluster.apply(edit self, event: Event) -> List<Text> {
+  // P5. A prepared amendment stays prepared, with its lock, until its decision is delivered there.
+  claim stays_prepared(old @participants, @participants, (old self).delivered_by(event))
+
   @attempt(event) catch refusal { ["refused {refusal.name}"] }
 }
 
 fn Cluster.attempt(edit self, event: Event) -> List<Text> {
+  claim stays_prepared(old @participants, @participants, (old self).delivered_by(event))
+
   match event {
     :flight(name, flight) => [@add_flight(name, flight)]
     :propose(amendment) => @propose(amendment)
@@ -92,6 +119,8 @@ fn Cluster.has_flight(self, name: Name) -> Bool {
 }
 
 fn Cluster.add_flight(edit self, name: Name, flight: NewFlight) -> Text {
+  claim stays_prepared(old @participants, @participants, none)
+
   if @has_flight(name) { fail Refusal.exists }
 
   for edit node in @participants { node.add_flight(name, flight) }
@@ -113,6 +142,8 @@ fn Cluster.propose(edit self, amendment: Amendment) -> List<Text> {
 
 // R3.
 fn Cluster.deliver(edit self, number: MessageNumber) -> List<Text> {
+  claim stays_prepared(old @participants, @participants, (old self).delivered_by(:deliver(number)))
+
   message = @network.message(number) else fail Refusal.missing
   if @network.is_blocked(message) { return ["blocked {number}"] }
 
