@@ -1,10 +1,13 @@
 // The four nodes and the network between them, stepped one event at a time.
 import ./coordinator { Coordinator }
 import ./events { Event, MessageNumber }
+import ./invariants {
+  can_catch_up, has_applied_active, is_in_step, is_safe_to_deliver, request_keeps_routes,
+}
 import ./network { Network }
 import ./output
 import ./participant { Participant }
-import ./protocol { Amendment, Effect, Message, Name, NewFlight, Node, Role }
+import ./protocol { Amendment, Effect, Message, Name, NewFlight, Node, Request, Role }
 
 pub type Cluster {
   pub readonly coord: Coordinator,
@@ -20,38 +23,26 @@ pub type Cluster {
       }
     }
   }
-  // The rest are why that goes on holding, whichever message is delivered next.
+  // P7. The same revision of a flight is the same route for everyone.
+  claim every node in @participants {
+    every other in @participants {
+      every name, ours in node.flights {
+        other.flights.get(name) is some(theirs)
+          and (theirs.revision != ours.revision or theirs.route == ours.route)
+      }
+    }
+  }
+  // The rest are why those go on holding, whichever message is delivered next.
   claim every at, node in @participants { Int(node.role) == at and is_in_step(node, @coord) }
+  claim every node in @participants {
+    every other in @participants {
+      every name: Name { can_catch_up(node, other, name) }
+    }
+  }
+  claim every node in @participants { has_applied_active(node, @coord) }
   claim every slot in @network.pool {
     if slot is some(message) { is_safe_to_deliver(message, @coord, @participants) }
   }
-
-// Whether a participant has said yes to the amendment, and hasn't aborted it since.
-spec fn has_promised(node: Participant, id: Name) -> Bool {
-  node.states.get(id) == :prepared or node.states.get(id) == :active
-}
-
-// Whether the two mean the same amendment by an ID, and each yes that's relied on is still good.
-spec fn is_in_step(node: Participant, coord: Coordinator) -> Bool {
-  (every id, amendment in node.prepared { coord.records.get(id)?.amendment == amendment })
-    and every id: Name {
-      if coord.relies_on_yes(node.role, id) { has_promised(node, id) }
-    }
-}
-
-// What's true of a message from when it's sent, however late or often it's delivered. A no, an ack
-// or a query can't lead to a commit, so safety doesn't depend on those.
-spec fn is_safe_to_deliver(message: Message, coord: Coordinator, nodes: [Participant; 3]) -> Bool {
-  match message {
-    :request(_, _) => coord.stands_by(message)
-    :reply(role, id, :vote(:yes)) =>
-      has_promised(nodes[Int(role)], id) or coord.records.get(id)?.decision == :abort
-    :reply(_, _, _) => true
-  }
-}
-
-// An event is refused before it has changed anything.
-type Refusal = exists | down | up | conflict | unknown | missing
 
 // The message that this event would get through to its receiver, if there is one.
 spec fn Cluster.delivered_by(self, event: Event) -> Message? {
@@ -74,6 +65,9 @@ spec fn stays_prepared(
     }
   }
 }
+
+// An event is refused before it has changed anything.
+type Refusal = exists | down | up | conflict | unknown | missing
 
 pub fn Cluster.new() -> Cluster {
   Cluster {
@@ -123,7 +117,17 @@ fn Cluster.add_flight(edit self, name: Name, flight: NewFlight) -> Text {
 
   if @has_flight(name) { fail Refusal.exists }
 
-  for edit node in @participants { node.add_flight(name, flight) }
+  for at, edit node in @participants {
+    invariant every i, before in old @participants {
+      every other: Name {
+        @participants[i].flights.get(other)
+          == if i < at and other == name { flight } else { before.flights.get(other) }
+      }
+    }
+
+    node.add_flight(name, flight)
+  }
+
   "flight {name} {flight.revision}"
 }
 
@@ -148,11 +152,29 @@ fn Cluster.deliver(edit self, number: MessageNumber) -> List<Text> {
   if @network.is_blocked(message) { return ["blocked {number}"] }
 
   effects = match message {
-    :request(role, request) => @participants[Int(role)].receive(request)
+    :request(role, request) => @pass_request(role, request)
     :reply(role, id, reply) => @coord.receive(role, id, reply)
   }
 
   if effects.is_empty() { ["ignored {number}"] } else { @carry_out(effects) }
+}
+
+fn Cluster.pass_request(edit self, role: Role, request: Request) -> List<Effect> {
+  proved require @coord.stands_by(:request(role, request))
+
+  spec before = @participants[Int(role)]
+  effects = @participants[Int(role)].receive(request)
+  spec after = @participants[Int(role)]
+  prove has_applied_active(after, @coord)
+  prove every other in old @participants {
+    every name: Name {
+      can_catch_up(after, other, name) and can_catch_up(other, after, name)
+    }
+  } by {
+    request_keeps_routes(before, after, request, other, @coord, name)
+  }
+
+  effects
 }
 
 fn Cluster.drop(edit self, number: MessageNumber) -> Text {

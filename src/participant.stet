@@ -36,6 +36,32 @@ pub spec fn Participant.stands_by(self, message: Message) -> Bool {
   }
 }
 
+// The only amendment that a request ever changes is a prepared one whose decision has come.
+pub spec fn keeps_states(before: Participant, after: Participant, request: Request) -> Bool {
+  every id, state in before.states {
+    (after.states.get(id) == state and after.prepared.get(id) == before.prepared.get(id))
+      or (state == :prepared and request is :decision(decided, _) and decided == id)
+  }
+}
+
+// Only the commit of the amendment that holds a flight's lock changes its revision or its route.
+// They become that amendment's. Caps never change.
+pub spec fn keeps_flights(before: Participant, after: Participant, request: Request) -> Bool {
+  (every name, _ in after.flights { before.flights.has(name) })
+    and every name, was in before.flights {
+      after.flights.get(name) is some(now)
+        and now.fuel_cap == was.fuel_cap
+        and now.duty_cap == was.duty_cap
+        and if request is :decision(id, :commit) and was.lock == id {
+          before.prepared.get(id) is some(amendment)
+            and now.revision == amendment.base + 1
+            and now.route == amendment.route
+        } else {
+          now.revision == was.revision and now.route == was.route
+        }
+    }
+}
+
 pub fn Participant.new(role: Role) -> Participant { Participant { role } }
 
 pub fn Participant.add_flight(edit self, name: Name, flight: NewFlight) {
@@ -46,31 +72,13 @@ pub fn Participant.add_flight(edit self, name: Name, flight: NewFlight) {
 
 // Returns no effects if the request is ignored.
 pub fn Participant.receive(edit self, request: Request) -> List<Effect> {
-  // The only state that ever changes is that of a prepared amendment whose decision has come.
-  claim every id, before in old @states {
-    @states.get(id) == before
-      or (before == :prepared and request is :decision(decided, _) and decided == id)
-  }
+  claim keeps_states(old self, self, request)
+  claim keeps_flights(old self, self, request)
 
-  // It only learns of the amendment that the request names, and never replaces a prepared one.
+  // It only learns of the amendment that the request names.
   claim every id, _ in @states { (old @states).has(id) or id == request.id() }
   claim every id, amendment in @prepared {
     (old @prepared).get(id) == amendment or (request == :prepare(amendment) and amendment.id == id)
-  }
-
-  // Only the commit of the amendment that holds a flight's lock changes its revision or its route.
-  // They become that amendment's. Caps never change.
-  claim every name, before in old @flights {
-    @flights.get(name) is some(after)
-      and after.fuel_cap == before.fuel_cap
-      and after.duty_cap == before.duty_cap
-      and if request is :decision(id, :commit) and before.lock == id {
-        (old @prepared).get(id) is some(amendment)
-          and after.revision == amendment.base + 1
-          and after.route == amendment.route
-      } else {
-        after.revision == before.revision and after.route == before.route
-      }
   }
 
   // A decision has the effect that P3 gives it.
