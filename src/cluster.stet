@@ -2,12 +2,13 @@
 import ./coordinator { Coordinator }
 import ./events { Event, MessageNumber }
 import ./invariants {
-  can_catch_up, has_applied_active, is_in_step, is_safe_to_deliver, request_keeps_routes,
+  are_safe_to_send, can_catch_up, has_applied_active, has_checked_promises, is_in_step,
+  is_safe_to_deliver, request_keeps_routes,
 }
 import ./network { Network }
 import ./output
 import ./participant { Participant }
-import ./protocol { Amendment, Effect, Message, Name, NewFlight, Node, Request, Role }
+import ./protocol { Amendment, Effect, Flight, Message, Name, NewFlight, Node, Request, Role }
 
 pub type Cluster {
   pub readonly coord: Coordinator,
@@ -32,6 +33,16 @@ pub type Cluster {
       }
     }
   }
+  // The hazard in SPEC.md's Purpose. Past revision 1, everyone flies by the route of an amendment
+  // that was committed, and that is within fuel planning's and crew briefing's caps.
+  claim every node in @participants {
+    every name, flight in node.flights {
+      flight.revision == 1 or any id: Name { is_source(@coord, id, name, flight) }
+    }
+  }
+  claim every _, record in @coord.records {
+    if record.decision == :commit { is_flyable(record.amendment.value, @participants) }
+  }
   // The rest are why those go on holding, whichever message is delivered next.
   claim every at, node in @participants { Int(node.role) == at and is_in_step(node, @coord) }
   claim every node in @participants {
@@ -40,9 +51,25 @@ pub type Cluster {
     }
   }
   claim every node in @participants { has_applied_active(node, @coord) }
+  claim every node in @participants { has_checked_promises(node, @coord) }
   claim every slot in @network.pool {
     if slot is some(message) { is_safe_to_deliver(message, @coord, @participants) }
   }
+
+// Whether this amendment is committed, and is the one that gives a flight its revision and route.
+spec fn is_source(coord: Coordinator, id: Name, name: Name, flight: Flight) -> Bool {
+  record = coord.records.get(id) else return false
+  record.decision == :commit
+    and record.amendment.flight == name
+    and record.amendment.base + 1 == flight.revision
+    and record.amendment.route == flight.route
+}
+
+spec fn is_flyable(amendment: Amendment, nodes: [Participant; 3]) -> Bool {
+  at_fuel = nodes[Int(Role.fuel)].flights.get(amendment.flight) else return false
+  at_crew = nodes[Int(Role.crew)].flights.get(amendment.flight) else return false
+  amendment.fuel <= at_fuel.fuel_cap and amendment.minutes <= at_crew.duty_cap
+}
 
 // The message that this event would get through to its receiver, if there is one.
 spec fn Cluster.delivered_by(self, event: Event) -> Message? {
@@ -161,6 +188,8 @@ fn Cluster.deliver(edit self, number: MessageNumber) -> List<Text> {
 
 fn Cluster.pass_request(edit self, role: Role, request: Request) -> List<Effect> {
   proved require @coord.stands_by(:request(role, request))
+  claim stays_prepared(old @participants, @participants, :request(role, request))
+  claim are_safe_to_send(result, @coord, @participants)
 
   spec before = @participants[Int(role)]
   effects = @participants[Int(role)].receive(request)
@@ -224,9 +253,7 @@ fn Cluster.show(self, node: Node) -> List<Text> {
 
 // Puts a node's messages in the pool, and returns a line for each of its effects.
 fn Cluster.carry_out(edit self, effects: [Effect]) -> List<Text> {
-  proved require every effect in effects {
-    if effect is :sent(message) { is_safe_to_deliver(message, @coord, @participants) }
-  }
+  proved require are_safe_to_send(effects, @coord, @participants)
 
   effects.map(effect => match effect {
     :changed(node, id, change) => output.state_line(node, id, change)

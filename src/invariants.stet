@@ -1,7 +1,7 @@
 // The facts that carry the cluster's promises from one event to the next. Only proofs use these.
 import ./coordinator { Coordinator }
 import ./participant { Participant, keeps_flights, keeps_states }
-import ./protocol { Message, Name, Request }
+import ./protocol { Effect, Message, Name, Request }
 
 // Whether a participant has said yes to the amendment, and hasn't aborted it since.
 spec fn has_promised(node: Participant, id: Name) -> Bool {
@@ -14,6 +14,18 @@ pub spec fn is_in_step(node: Participant, coord: Coordinator) -> Bool {
     and every id: Name {
       if coord.relies_on_yes(node.role, id) { has_promised(node, id) }
     }
+}
+
+// Whether each amendment that this participant has said yes to is within the cap that it checks.
+pub spec fn has_checked_promises(node: Participant, coord: Coordinator) -> Bool {
+  every id, state in node.states {
+    if state != :aborted {
+      coord.records.get(id) is some(record)
+        and node.flights.get(record.amendment.flight) is some(flight)
+        and (node.role != :fuel or record.amendment.fuel <= flight.fuel_cap)
+        and (node.role != :crew or record.amendment.minutes <= flight.duty_cap)
+    }
+  }
 }
 
 // Whether `node` is ahead of `other` on this flight, or level and on the same route, or behind by
@@ -84,5 +96,15 @@ pub spec fn is_safe_to_deliver(
     :reply(role, id, :vote(:yes)) =>
       has_promised(nodes[Int(role)], id) or coord.records.get(id)?.decision == :abort
     :reply(_, _, _) => true
+  }
+}
+
+pub spec fn are_safe_to_send(
+  effects: [Effect],
+  coord: Coordinator,
+  nodes: [Participant; 3],
+) -> Bool {
+  every effect in effects {
+    if effect is :sent(message) { is_safe_to_deliver(message, coord, nodes) }
   }
 }
