@@ -1,4 +1,4 @@
-// P4 to P7 of SPEC.md, which are about the whole cluster.
+// P4 to P7 of SPEC.md, which are about the whole cluster. P6 has no proof, so it rests on these.
 import ./adversary { Adversary }
 import ./cluster { Cluster }
 import ./events
@@ -108,6 +108,31 @@ test "the random runs reach every outcome, and amend a flight more than once" {
   }
 }
 
+// Visits each state that some order of moves can reach, and checks that it can settle. Runs with
+// the same fingerprint count as one state. Returns how many there were.
+fn search(
+  take start: Run,
+  moves: fn(Run) -> List<Text>,
+  fingerprint: fn(Run) -> Text,
+  visit: fn(Run, [Text]),
+) -> Int {
+  var seen = Set.of([fingerprint(start)]), waiting = Deque<Run>()
+  waiting.push_back(start)
+  while waiting.pop_front() is some(run) {
+    for move in moves(run) {
+      var next = copy run, answers = List<Text>()
+      for line in move.lines() { answers += next.step(line) }
+      visit(next, answers)
+      if seen.add(fingerprint(next)) { waiting.push_back(next) }
+    }
+
+    var recovering = copy run
+    recovering.expect_recovery()
+  }
+
+  seen.size
+}
+
 // All that the future of a run with the one amendment A depends on. Copies of a message act alike.
 fn Run.fingerprint(self) -> Text {
   tally = @nodes.coord.tally("A")
@@ -135,18 +160,68 @@ test "every state that one amendment can reach is safe, and can settle" {
   start.step("flight F R0 100 60")
   start.step("propose A F 1 R1 {each(100, 101)} 60")
 
-  var seen = Set.of([start.fingerprint()]), waiting = Deque<Run>()
-  waiting.push_back(start)
-  while waiting.pop_front() is some(run) {
-    for move in run.moves() {
-      var next = copy run
-      for line in move.lines() { next.step(line) }
-      if seen.add(next.fingerprint()) { waiting.push_back(next) }
-    }
+  state_count = search(start, run => run.moves(), run => run.fingerprint(), (_, _) => {})
+  expect state_count > 1000  // The search must not stop early.
+}
 
-    var recovering = copy run
-    recovering.expect_recovery()
+// With two amendments there are too many states to tell them all apart. So this leaves out acks and
+// queries, which only decide when a decision is sent again, and the votes on a decided amendment.
+fn Run.contest_fingerprint(self) -> Text {
+  var parts = List<Text>()
+  for id, record in @nodes.coord.records {
+    states = @nodes.participants.map(node => node.states.get(id)?.name else "-")
+    tally = @nodes.coord.tally(id)
+    progress =
+      record.decision?.name else "{tally.votes.map(vote => vote?.name else "-")} {tally.age}"
+    parts.push("{id} {states} {progress}")
   }
 
-  expect seen.size > 1000  // The search must not stop early.
+  for node in @nodes.participants {
+    flight = node.flights["F"]
+    parts.push("{flight.revision} {flight.route} {flight.lock else "-"}")
+  }
+
+  parts.join(" ")
+}
+
+// The rival can be proposed at any moment.
+fn Run.contest_moves(self, rival: Text) -> List<Text> {
+  var moves: List<Text> = ["crash coord\nrestart coord", "tick coord"]
+  if not @nodes.coord.records.has("B") { moves.push(rival) }
+  for at, message in @sent {
+    if @sent.find(message) == at and not message.contains(" ack ") {
+      moves.push("deliver {at + 1}")
+    }
+  }
+
+  moves
+}
+
+test "two amendments of one flight are safe in every order, and can settle" {
+  set_time_limit(120s)
+
+  // B either competes with A for revision 1, or builds on it.
+  base = each(1, 2)
+  var start = Run {}, flown = Set<Text>(), reasons = Set<Text>()
+  start.step("flight F R0 100 60")
+  start.step("propose A F 1 RA 100 60")
+
+  rival = "propose B F {base} RB 100 60"
+  _ = search(
+    start,
+    run => run.contest_moves(rival),
+    run => run.contest_fingerprint(),
+    (run, answers) => {
+      for node in run.nodes.participants {
+        flown.add("{node.flights["F"].revision} {node.flights["F"].route}")
+      }
+
+      for answer in answers {
+        if answer.cut_text(" aborted ").1 is some(reason) { reasons.add(reason) }
+      }
+    },
+  )
+
+  expect flown.keys().sorted() == ["1 R0", "2 RA", "{base + 1} RB"]
+  expect reasons.keys().sorted() == ["busy", "decision", "restart", "stale", "timeout", "vote"]
 }
