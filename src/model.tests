@@ -10,7 +10,7 @@ data Plan { revision: Int, route: Text, fuel_cap: Int, duty_cap: Int }
 data Packet { sender: Text, receiver: Text, kind: Text, id: Text }
 
 // In each pair, the node comes first.
-type Model {
+pub type Model {
   proposals: Map<Text, Proposal> = Map(),
   plans: Map<(Text, Text), Plan> = Map(),
   states: Map<(Text, Text), Text> = Map(),
@@ -24,9 +24,11 @@ type Model {
   printed: List<Text> = [],
 }
 
+pub fn Model.new() -> Model { Model {} }
+
 fn number(field: Str) -> Int { field.to_int() else panic("the line is well formed") }
 
-fn Model.answer(edit self, line: Str) -> List<Text> {
+pub fn Model.answer(edit self, line: Str) -> List<Text> {
   words = line.words().map(word => "{word}")
   match words {
     ["flight", name, route, fuel, duty] =>
@@ -241,7 +243,7 @@ fn Model.show(edit self, node: Text) {
 }
 
 test "every answer matches the model's" (seed: u32) {
-  var nodes = Cluster(), model = Model {}, player = Adversary(seed)
+  var nodes = Cluster(), model = Model(), player = Adversary(seed)
   for _ in 0..600 {
     line = player.next_line()
     answers = nodes.apply(events.parse(line) else panic("the line has an event"))

@@ -2,16 +2,22 @@
 import ./adversary { Adversary }
 import ./cluster { Cluster }
 import ./events
+import ./model { Model }
 import ./participant { Participant }
 import ./protocol { Reason }
 
-// A cluster whose safety is checked after every event.
-type Run { nodes: Cluster = Cluster(), sent: List<Text> = [] }  // Each is "FROM TO KIND ID".
+// A cluster whose safety and answers are checked after every event.
+type Run {
+  nodes: Cluster = Cluster(),
+  model: Model = Model(),
+  sent: List<Text> = [],  // Each is "FROM TO KIND ID".
+}
 
 fn Run.step(edit self, line: Str) -> ignorable List<Text> {
   event = events.parse(line) else panic("the line has an event")
   before = copy @nodes.participants
   answers = @nodes.apply(event)
+  expect answers == @model.answer(line)
   for answer in answers {
     if answer.starts_with("sent ") { @sent.push(answer.words().list()[2..].join(" ")) }
   }
