@@ -4,13 +4,23 @@ import random
 
 const nodes: List<Text> = ["coord", "dispatch", "fuel", "crew"]
 const flights: List<Text> = ["f", "G"]
+const max_amount = 1_000_000
+const cap_choices: List<Int> = [0, 1, 60, 100, max_amount]
+
+data Caps { fuel: Int = 0, duty: Int = 0 }
+data Proposal { id: Text, flight: Text, base: Int, route: Text, fuel: Int, minutes: Int }
+
+fn Proposal.line(self) -> Text {
+  "propose {@id} {@flight} {@base} {@route} {@fuel} {@minutes}"
+}
 
 pub type Adversary {
   rng: random.Rng,
   calm_percent: Int,  // How many steps just move the protocol on. It varies from run to run.
   sent_count: Int = 0,
   undelivered: List<Int> = [],
-  proposals: List<Text> = [],
+  caps: Map<Text, Caps> = Map(),  // Those that each flight was first set up with.
+  proposals: List<Proposal> = [],
   committed: List<Text> = [],
 }
 
@@ -41,9 +51,9 @@ pub fn Adversary.next_line(edit self) -> Text {
 
 fn Adversary.disturbance(edit self) -> Text {
   match @rng.below(50) {
-    0..=5 => "flight {@one_of(flights)} R0 100 60"
+    0..=5 => @new_flight()
     6 => @new_proposal()
-    7 if not @proposals.is_empty() => "{@one_of(@proposals)}{@one_of(["", "0"])}"
+    7 if not @proposals.is_empty() => @repeated_proposal()
     8..=9 => "drop {@any_number()}"
     10..=15 => "tick {@one_of(nodes)}"
     16..=17 => "crash {@one_of(nodes)}"
@@ -60,18 +70,56 @@ fn Adversary.one_of(edit self, choices: [Text]) -> Text { choices[@rng.below(cho
 // This includes one number that hasn't been sent yet.
 fn Adversary.any_number(edit self) -> Int { 1 + @rng.below(@sent_count + 1) }
 
+fn Adversary.any_route(edit self) -> Text { "R{@rng.below(8)}" }
+fn Adversary.any_cap(edit self) -> Int { cap_choices[@rng.below(cap_choices.size)] }
+
 fn Adversary.seldom_above(edit self, number: Int) -> Int {
   if @rng.below(10) == 0 { number + 1 } else { number }
+}
+
+// Mostly the cap itself, and sometimes one over it or anything up to it.
+fn Adversary.amount_near(edit self, cap: Int) -> Int {
+  if @rng.below(4) == 0 { @rng.below(cap + 1) } else { min(@seldom_above(cap), max_amount) }
+}
+
+// A flight that's already set up is offered again with other values, which mustn't replace its own.
+fn Adversary.new_flight(edit self) -> Text {
+  flight = @one_of(flights)
+  caps = Caps { fuel: @any_cap(), duty: @any_cap() }
+  if not @caps.has(flight) { @caps[flight] = caps }
+  "flight {flight} {@any_route()} {caps.fuel} {caps.duty}"
 }
 
 // An ID begins with its flight's name, which is how that flight's commits are counted.
 fn Adversary.new_proposal(edit self) -> Text {
   flight = @one_of(flights)
-  base = @seldom_above(1 + @committed.count(id => id.starts_with(flight)))
-  needs = "{@seldom_above(100)} {@seldom_above(60)}"
-  line = "propose {flight}{@proposals.size} {flight} {base} R{@rng.below(8)} {needs}"
-  @proposals.push(line)
-  line
+  caps = @caps.get(flight) else Caps {}
+  proposal = Proposal {
+    id: "{flight}{@proposals.size}",
+    flight,
+    base: @seldom_above(1 + @committed.count(id => id.starts_with(flight))),
+    route: @any_route(),
+    fuel: @amount_near(caps.fuel),
+    minutes: @amount_near(caps.duty),
+  }
+
+  @proposals.push(proposal)
+  proposal.line()
+}
+
+// An earlier proposal, which half the time has one field changed.
+fn Adversary.repeated_proposal(edit self) -> Text {
+  var proposal = copy @proposals[@rng.below(@proposals.size)]
+  match @rng.below(10) {
+    0 => proposal.flight += "2"
+    1 => proposal.base += 1
+    2 => proposal.route += "2"
+    3 => proposal.fuel = (proposal.fuel + 1) % max_amount
+    4 => proposal.minutes = (proposal.minutes + 1) % max_amount
+    else => {}
+  }
+
+  proposal.line()
 }
 
 fn Adversary.split(edit self) -> Text {
