@@ -24,3 +24,35 @@ printf 'heal\nsplit' | check 2 healed 'line 2: missing'
 { printf tick; many ' '; printf crew; } | check 0 'idle crew' ''
 { printf 'deliver '; many 9; } | check 2 '' 'line 1: malformed'
 { many '\n'; echo drop; } | check 2 '' 'line 20000001: missing'
+
+# check_stream CODE STDERR runs the program on this function's standard input and standard output.
+# The build that scripts get lists the calls under a failure of main, and those lines are left out.
+check_stream() {
+  status=0
+  "$PROGRAM" 2>err || status=$?
+  if [ "$status" != "$1" ] || [ "$(grep -v '^  .* (.*:[0-9]*)$' err)" != "$2" ]; then
+    echo "expected $1 '$2', but got $status '$(cat err)'" >&2
+    return 1
+  fi
+}
+
+# A folder can't be read, and nor can a closed stream.
+check_stream 1 "error: \"standard input\": it's a folder" <. >out
+check_stream 1 'error: "standard input": the system reported an error' <&- >>out
+[ ! -s out ]
+
+# A short answer is still in the buffer when the input ends, and a long one fails on the way.
+lost="The program couldn't write its standard output."
+echo heal >short
+yes heal | head -n 1000000 >long
+check_stream 101 "$lost" <short >/dev/full
+check_stream 101 "$lost" <long >/dev/full
+check_stream 101 "$lost" <short >&-
+
+# A bad line that's met before the output fails keeps its own exit code.
+printf 'heal\nboom\n' >bad
+check_stream 2 'line 2: malformed' <bad >/dev/full
+
+# A reader that leaves early ends the run quietly.
+{ check_stream 141 '' <long && touch ended_quietly; } | head -n 1 >/dev/null
+[ -e ended_quietly ]
