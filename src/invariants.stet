@@ -67,7 +67,6 @@ pub proof fn request_keeps_routes(
   claim can_catch_up(other, after, name)
 
   if request is :decision(id, :commit) and before.flights.get(name)?.lock == id {
-    prove coord.relies_on_yes(other.role, id)
     prove has_promised(other, id)
   }
 }
