@@ -87,8 +87,9 @@ spec fn stays_prepared(
     every id, amendment in node.prepared {
       (after[at].states.get(id) == :prepared
           and after[at].flights.get(amendment.flight)?.lock == id)
-        or delivered == :request(node.role, :decision(id, :commit))
-        or delivered == :request(node.role, :decision(id, :abort))
+        or (delivered is some(:request(role, :decision(decided, _)))
+          and role == node.role
+          and decided == id)
     }
   }
 }
@@ -186,7 +187,9 @@ fn Cluster.deliver(edit self, number: MessageNumber) -> List<Text> {
   if effects.is_empty() { ["ignored {number}"] } else { @carry_out(effects) }
 }
 
-fn Cluster.pass_request(edit self, role: Role, request: Request) -> List<Effect> {
+// This is a function so that it can have claims. Without `inline`, a run takes 4% more
+// instructions.
+inline fn Cluster.pass_request(edit self, role: Role, request: Request) -> List<Effect> {
   proved require @coord.stands_by(:request(role, request))
   claim stays_prepared(old @participants, @participants, :request(role, request))
   claim are_safe_to_send(result, @coord, @participants)
