@@ -12,6 +12,9 @@
 5. A participant that said yes keeps its word, and the flight's lock, until it's told the decision (P5).
 6. When the faults stop, every amendment ends up active everywhere or aborted everywhere (P6).
 7. The same revision of a flight is the same route for everyone (P7).
+8. Past revision 1, nobody flies by a route other than a committed amendment's, which is within the fuel and duty caps (Purpose).
+9. A flight is locked only while an amendment is prepared for it (R4, R7).
+10. Each event is answered before the program waits for more input.
 
 ## Other rules
 - A line of only spaces is blank. A CR, a tab or a byte-order mark is a bad byte, so input with CR LF endings is malformed.

@@ -34,15 +34,42 @@ sent 7 coord crew abort A1
 Any message can be delivered again, so memory grows with the run. A million amendments, with their twelve million messages, take about 6 seconds and 1.2 GB.
 
 ## What's proved
-- The vote, decision and decision-receipt functions give exactly the answers of P1, P2 and P3 (src/rules.stet).
-- Votes from that vote function never add up to a commit of a route that's over the fuel or duty cap, or whose base isn't the revision that each voter had (src/rules.stet).
-- A prepared amendment always holds its flight's lock. No message but its own commit or abort changes its state, and none changes an active or aborted one (src/participant.stet).
-- The coordinator never changes or forgets a decision that it has recorded, even in a crash or a restart (src/coordinator.stet).
+For the whole cluster, after any sequence of events, with any number of flights and amendments (src/cluster.stet, supported by src/invariants.stet):
+- Past revision 1, every participant's route for a flight is that of a committed amendment of the revision before. A committed amendment is within fuel planning's fuel cap and crew briefing's duty cap.
+- An amendment that's active anywhere is committed at the coordinator, and aborted nowhere (P4).
+- A prepared amendment stays prepared, with its lock, until its own commit or abort is delivered to that participant (P5).
+- Participants with the same revision of a flight have the same route (P7).
+
+For the rules (src/rules.stet):
+- The vote, decision and decision-receipt functions give exactly the answers of P1, P2 and P3.
+- Votes from that vote function never add up to a commit of a route that's over the fuel or duty cap, or whose base isn't the revision that each voter had.
+
+For a participant (src/participant.stet):
+- It prepares a new amendment if P1 says yes, and otherwise aborts it. It follows a decision as P3 says. No other message changes the state of an amendment that it knows.
+- A message changes a flight's revision and route only if it's the commit of the amendment that holds the lock, and then they become BASE+1 and that amendment's route. No message changes a cap.
+- A prepared amendment holds its flight's lock, and every lock belongs to a prepared amendment.
+- It answers a prepare with `yes` if it's then prepared, and with `no` if it's aborted, and acks each decision that it follows. It never sends a reply that its state doesn't bear out.
+
+For the coordinator (src/coordinator.stet):
+- It commits only after a `yes` from each of the three. It counts a participant's first vote on an open amendment, and then decides by P2.
+- Its restart aborts every open amendment.
+- It never changes or forgets an accepted amendment or a recorded decision, even in a crash, and it only sends prepares and decisions that it has recorded.
+
+### Where the proofs stop
+- They're about the nodes' states and the messages in the pool. They begin after a line is parsed, and end before an answer is worded.
+- The cluster's claims say that nothing bad happens, and not that anything does. They'd still hold if messages were never sent, or ticks did nothing.
+- P5's claim takes the network's word for which deliveries are blocked.
+- They cover the events that don't panic (see the last section).
 
 ## What's only tested
-- P4 to P7, for the whole cluster. src/promises.tests tries every state that a single amendment can reach, and random runs of competing amendments with lost, late and repeated messages, crashes and splits.
-- That the nodes pass the right values to the proved functions, send the right messages and print the right lines. src/model.tests compares random runs with a separate model of the spec, and src/main.tests has the owner's examples.
-- Parsing, exit codes, and speed on a long run (src/events.tests and test/).
+- P6, that every amendment settles once the faults stop, along with the timeouts, retries and queries. src/promises.tests checks that, and P4, P5 and P7 again:
+  - in every state that a single amendment can reach
+  - in every state of two amendments of one flight, where the second competes with the first or builds on it. This search delivers no acks or queries until it checks that a state settles.
+  - on random runs of two flights with their own routes and caps, with lost, late and repeated messages, crashes and splits.
+- That each event does what it should: which are refused or blocked, which messages are sent and in what order, and every line that's printed. The searches and the random runs are compared with a separate model of the spec (src/model.tests), and src/main.tests has the owner's examples.
+- Parsing (src/events.tests), and exit codes, including those for input that can't be read and output that can't be written (src/main.tests and test/streams.sh).
+- That each event is answered as it comes, over pipes that stay open (test/pipes.sh).
+- Speed on a long run (test/long_run.sh).
 
 ## What's checked at run time
-Messages only name amendments that were accepted and flights that were set up, and no node is given the same new flight or amendment twice. A bug that broke one of those would stop the program with a panic.
+Messages only name amendments that were accepted and flights that were set up, no node is given the same new flight or amendment twice, and a flight is set up unlocked at revision 1. A bug that broke one of those would stop the program with a panic.
