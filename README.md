@@ -58,7 +58,7 @@ For the coordinator (src/coordinator.stet):
 ### Where the proofs stop
 - They're about the nodes' states and the messages in the pool. They begin after a line is parsed, and end before an answer is worded.
 - The cluster's claims say that nothing bad happens, and not that anything does. They'd still hold if messages were never sent, or ticks did nothing.
-- P5's claim takes the network's word for which deliveries are blocked.
+- P5's claim takes the network's word for which message has a number, and whether it's blocked.
 - They cover the events that don't panic (see the last section).
 
 ## What's only tested
