@@ -29,7 +29,7 @@ printf 'heal\nsplit' | check 2 healed 'line 2: missing'
 # The build that scripts get lists the calls under a failure of main, and those lines are left out.
 check_stream() {
   status=0
-  "$PROGRAM" 2>err || status=$?
+  timeout 30 "$PROGRAM" 2>err || status=$?
   if [ "$status" != "$1" ] || [ "$(grep -v '^  .* (.*:[0-9]*)$' err)" != "$2" ]; then
     echo "expected $1 '$2', but got $status '$(cat err)'" >&2
     return 1
@@ -48,6 +48,11 @@ yes heal | head -n 1000000 >long
 check_stream 101 "$lost" <short >/dev/full
 check_stream 101 "$lost" <long >/dev/full
 check_stream 101 "$lost" <short >&-
+
+# Lost output ends the run, so a bad line further on can't hide it, and nor can endless input.
+{ cat long; echo boom; } >long_then_bad
+check_stream 101 "$lost" <long_then_bad >/dev/full
+yes heal | check_stream 101 "$lost" >/dev/full
 
 # A bad line that's met before the output fails keeps its own exit code.
 printf 'heal\nboom\n' >bad
