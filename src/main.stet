@@ -7,6 +7,17 @@ import ./events
 
 type BadInput { line_number: Int, problem: events.BadLine }
 
+// Every answer so far has been written out before the program reads on, or blames a bad line.
+claim before Stdin.read(_) { are_answers_written() }
+
+claim before io.report(code, _) {
+  if code == 2 { are_answers_written() }
+}
+
+spec fn are_answers_written() -> Bool {
+  after Console.print(_) returned _ { Stdout.flush returned :done }
+}
+
 fn answer_events() uses Stdin, Console {
   var nodes = Cluster(), lines = streams.LineReader(system.no_limit)
   while lines.next(() => io.read_stdin_chunk()) {
