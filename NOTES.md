@@ -20,4 +20,4 @@
 - A line of only spaces is blank. A CR, a tab or a byte-order mark is a bad byte, so input with CR LF endings is malformed.
 - REASON appears only on `state` lines. `already` and `show` print a bare `aborted`.
 - If standard input can't be read, the run ends with exit code 1, and if standard output can't be written, with 101. Both say why on standard error.
-- There are two exceptions to that 101. If the output is a pipe whose reader has left, the run ends quietly with 141. Output is buffered until the next read, so a bad line that's met before a write has failed still gives 2.
+- Once an answer is lost, no more input is read, and a bad line after it gives 101 and not 2. If the output is a pipe whose reader has left, the run ends quietly with 141 instead.

@@ -41,22 +41,22 @@ check_stream 1 "error: \"standard input\": it's a folder" <. >out
 check_stream 1 'error: "standard input": the system reported an error' <&- >>out
 [ ! -s out ]
 
-# A short answer is still in the buffer when the input ends, and a long one fails on the way.
+# A short answer fails when it's flushed, and a long one on the way. The answer to a last line with
+# no LF is still in the buffer when the input ends.
 lost="The program couldn't write its standard output."
 echo heal >short
 yes heal | head -n 1000000 >long
 check_stream 101 "$lost" <short >/dev/full
 check_stream 101 "$lost" <long >/dev/full
 check_stream 101 "$lost" <short >&-
+printf heal | check_stream 101 "$lost" >/dev/full
 
-# Lost output ends the run, so a bad line further on can't hide it, and nor can endless input.
+# Lost output ends the run, so no bad line after it can hide it, and nor can endless input.
+{ cat short; echo boom; } >short_then_bad
 { cat long; echo boom; } >long_then_bad
+check_stream 101 "$lost" <short_then_bad >/dev/full
 check_stream 101 "$lost" <long_then_bad >/dev/full
 yes heal | check_stream 101 "$lost" >/dev/full
-
-# A bad line that's met before the output fails keeps its own exit code.
-printf 'heal\nboom\n' >bad
-check_stream 2 'line 2: malformed' <bad >/dev/full
 
 # A reader that leaves early ends the run quietly.
 { check_stream 141 '' <long && touch ended_quietly; } | head -n 1 >/dev/null
