@@ -1,5 +1,5 @@
 // The four nodes and the network between them, stepped one event at a time.
-import ./coordinator { Coordinator }
+import ./coordinator { Coordinator, keeps_records }
 import ./events { Event, MessageNumber }
 import ./invariants {
   are_safe_to_send, can_catch_up, has_applied_active, has_checked_promises, is_in_step,
@@ -94,6 +94,13 @@ spec fn stays_prepared(
   }
 }
 
+// Whether the records and decisions all stand, and any new record is just what was proposed.
+spec fn records_as_proposed(before: Coordinator, after: Coordinator, event: Event) -> Bool {
+  keeps_records(before, after) and every id, record in after.records {
+    before.records.has(id) or event == :propose(record.amendment.value)
+  }
+}
+
 // An event is refused before it has changed anything.
 type Refusal = exists | down | up | conflict | unknown | missing
 
@@ -110,11 +117,15 @@ pub fn Cluster.apply(edit self, event: Event) -> List<Text> {
   // P5. A prepared amendment stays prepared, with its lock, until its decision is delivered there.
   claim stays_prepared(old @participants, @participants, (old self).delivered_by(event))
 
+  // So the amendment that's checked against the caps is the one that the dispatcher asked for.
+  claim records_as_proposed(old @coord, @coord, event)
+
   @attempt(event) catch refusal { ["refused {refusal.name}"] }
 }
 
 fn Cluster.attempt(edit self, event: Event) -> List<Text> {
   claim stays_prepared(old @participants, @participants, (old self).delivered_by(event))
+  claim records_as_proposed(old @coord, @coord, event)
 
   match event {
     :flight(name, flight) => [@add_flight(name, flight)]

@@ -31,6 +31,9 @@ pub type Coordinator {
     @records.value_at(position).decision is not none
   }
   claim every pub method { keeps_records(old self, self) }
+  claim every pub method except [accept] {
+    every id, _ in @records { (old @records).has(id) }
+  }
   // So an amendment is committed only if a yes has come from each of the three.
   claim every pub method except [receive] { gains_no_yes(old self, self) }
 
@@ -87,6 +90,8 @@ pub fn Coordinator.tally(self, id: Name) -> Tally { @tallies.get(@position(id)) 
 // Opens a new amendment (R2).
 pub fn Coordinator.accept(edit self, amendment: Amendment) -> List<Effect> {
   require not @records.has(amendment.id)
+  claim @records.get(amendment.id)?.amendment.value == amendment
+  claim every id, _ in @records { (old @records).has(id) or id == amendment.id }
   claim @stands_by_all(result)
 
   record = Record { amendment: Frozen.of(amendment) }
