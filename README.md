@@ -37,6 +37,7 @@ Any message can be delivered again, so memory grows with the run. A million amen
 For the whole cluster, after any sequence of events, with any number of flights and amendments (src/cluster.stet, supported by src/invariants.stet):
 - Past revision 1, every participant's route for a flight is that of a committed amendment of the revision before. A committed amendment is within fuel planning's fuel cap and crew briefing's duty cap.
 - An amendment on record has exactly the fields that it was first proposed with. No event removes it or changes its decision.
+- A flight keeps the caps that it was set up with, and at revision 1 it has the route that it was set up with. Its revision never goes back.
 - An amendment that's active anywhere is committed at the coordinator, and aborted nowhere (P4).
 - A prepared amendment stays prepared, with its lock, until its own commit or abort is delivered to that participant (P5).
 - Participants with the same revision of a flight have the same route (P7).

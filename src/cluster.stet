@@ -101,6 +101,29 @@ spec fn records_as_proposed(before: Coordinator, after: Coordinator, event: Even
   }
 }
 
+// Whether every flight keeps its caps, and changes its route only by moving to a later revision.
+spec fn keeps_set_ups(before: [Participant; 3], after: [Participant; 3]) -> Bool {
+  every at, node in before {
+    every name, was in node.flights {
+      after[at].flights.get(name) is some(now)
+        and now.fuel_cap == was.fuel_cap
+        and now.duty_cap == was.duty_cap
+        and (now.revision > was.revision
+          or (now.revision == was.revision and now.route == was.route))
+    }
+  }
+}
+
+// Whether any new flight is just what the event set up.
+spec fn flights_as_set_up(before: [Participant; 3], after: [Participant; 3], event: Event) -> Bool {
+  every at, node in after {
+    every name, flight in node.flights {
+      before[at].flights.has(name)
+        or (event is :flight(named, given) and named == name and given == flight)
+    }
+  }
+}
+
 // An event is refused before it has changed anything.
 type Refusal = exists | down | up | conflict | unknown | missing
 
@@ -117,8 +140,10 @@ pub fn Cluster.apply(edit self, event: Event) -> List<Text> {
   // P5. A prepared amendment stays prepared, with its lock, until its decision is delivered there.
   claim stays_prepared(old @participants, @participants, (old self).delivered_by(event))
 
-  // So the amendment that's checked against the caps is the one that the dispatcher asked for.
+  // So the amendment and the caps that it's checked against are the ones that the events gave.
   claim records_as_proposed(old @coord, @coord, event)
+  claim flights_as_set_up(old @participants, @participants, event)
+  claim keeps_set_ups(old @participants, @participants)
 
   @attempt(event) catch refusal { ["refused {refusal.name}"] }
 }
@@ -126,6 +151,8 @@ pub fn Cluster.apply(edit self, event: Event) -> List<Text> {
 fn Cluster.attempt(edit self, event: Event) -> List<Text> {
   claim stays_prepared(old @participants, @participants, (old self).delivered_by(event))
   claim records_as_proposed(old @coord, @coord, event)
+  claim flights_as_set_up(old @participants, @participants, event)
+  claim keeps_set_ups(old @participants, @participants)
 
   match event {
     :flight(name, flight) => [@add_flight(name, flight)]
@@ -153,6 +180,7 @@ fn Cluster.has_flight(self, name: Name) -> Bool {
 
 fn Cluster.add_flight(edit self, name: Name, flight: NewFlight) -> Text {
   claim stays_prepared(old @participants, @participants, none)
+  claim flights_as_set_up(old @participants, @participants, :flight(name, flight))
 
   if @has_flight(name) { fail Refusal.exists }
 
@@ -172,6 +200,8 @@ fn Cluster.add_flight(edit self, name: Name, flight: NewFlight) -> Text {
 
 // R2.
 fn Cluster.propose(edit self, amendment: Amendment) -> List<Text> {
+  claim records_as_proposed(old @coord, @coord, :propose(amendment))
+
   if @network.is_down(:coord) { fail Refusal.down }
   if @coord.records.get(amendment.id) is some(record) {
     if record.amendment.value != amendment { fail Refusal.conflict }
@@ -186,6 +216,8 @@ fn Cluster.propose(edit self, amendment: Amendment) -> List<Text> {
 // R3.
 fn Cluster.deliver(edit self, number: MessageNumber) -> List<Text> {
   claim stays_prepared(old @participants, @participants, (old self).delivered_by(:deliver(number)))
+  claim flights_as_set_up(old @participants, @participants, :deliver(number))
+  claim keeps_set_ups(old @participants, @participants)
 
   message = @network.message(number) else fail Refusal.missing
   if @network.is_blocked(message) { return ["blocked {number}"] }
@@ -203,6 +235,7 @@ fn Cluster.deliver(edit self, number: MessageNumber) -> List<Text> {
 inline fn Cluster.pass_request(edit self, role: Role, request: Request) -> List<Effect> {
   proved require @coord.stands_by(:request(role, request))
   claim stays_prepared(old @participants, @participants, :request(role, request))
+  claim keeps_set_ups(old @participants, @participants)
   claim are_safe_to_send(result, @coord, @participants)
 
   spec before = @participants[Int(role)]
