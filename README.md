@@ -53,7 +53,7 @@ For a participant (src/participant.stet):
 - It answers a prepare with `yes` if it's then prepared, and with `no` if it's aborted, and acks each decision that it follows. It never sends a reply that its state doesn't bear out.
 
 For the coordinator (src/coordinator.stet):
-- It commits only after a `yes` from each of the three. It counts a participant's first vote on an open amendment, and then decides by P2.
+- It commits only after a `yes` from each of the three. It adds a participant's first vote on an open amendment to the votes that it holds, and then decides by P2.
 - Its restart aborts every open amendment.
 - It never changes or forgets an accepted amendment or a recorded decision, even in a crash, and it only sends prepares and decisions that it has recorded.
 

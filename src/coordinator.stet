@@ -102,12 +102,17 @@ pub fn Coordinator.accept(edit self, amendment: Amendment) -> List<Effect> {
 
 // Returns no effects if the reply is ignored (R5, R8).
 pub fn Coordinator.receive(edit self, sender: Role, id: Name, reply: Reply) -> List<Effect> {
-  // A participant's first vote on an open amendment is counted, and P2 decides from the new tally.
+  // A participant's first vote on an open amendment is added to the tally, and P2 decides from
+  // that.
   claim if reply is :vote(vote) and (old @records)[id].decision is none {
-    held = (old self).held_tally(id).votes
+    held = (old self).held_tally(id)
     tally = @held_tally(id)
-    if held[Int(sender)] is none {
+    if held.votes[Int(sender)] is none {
       tally.votes[Int(sender)] == vote
+        and (every role: Role {
+          role == sender or tally.votes[Int(role)] == held.votes[Int(role)]
+        })
+        and tally.age == held.age
         and @records[id].decision == rules.decide(tally.votes, tally.age)
     }
   }
