@@ -57,13 +57,16 @@ For the coordinator (src/coordinator.stet):
 - Its restart aborts every open amendment.
 - It never changes or forgets an accepted amendment or a recorded decision, even in a crash, and it only sends prepares and decisions that it has recorded.
 
+For the network (src/network.stet):
+- Messages are numbered 1, 2, 3 …, and a number stands for the same message until it's dropped.
+
 For the output (src/main.stet):
 - Every answer that has been printed is written out before the program reads more input, and before it reports a bad line.
 
 ### Where the proofs stop
 - Apart from that last one, they're about the nodes' states and the messages in the pool. They begin after a line is parsed, and end before an answer is worded.
 - The cluster's claims say that nothing bad happens, and not that anything does. They'd still hold if messages were never sent, or ticks did nothing.
-- P5's claim takes the network's word for which message has a number, and whether it's blocked.
+- P5's claim takes the network's word for whether a message is blocked.
 - They cover the events that don't panic (see the last section).
 
 ## What's only tested

@@ -9,11 +9,18 @@ pub type Network {
   // One side of the split. It's empty if there's none, which puts every node on the other.
   side: List<Node> = [],
 }
+  // Crashes and splits lose no messages.
+  claim every pub method except [send, drop] { @pool == old @pool }
 
 pub fn Network.new() -> Network { Network {} }
 
 // Returns the message's number.
 pub fn Network.send(edit self, take message: Message) -> Int {
+  claim result == (old @pool).size + 1
+  claim every number: Size {
+    @message(number) == if number == result { old message } else { (old self).message(number) }
+  }
+
   @pool.push(message)
   @pool.size
 }
@@ -23,6 +30,12 @@ pub fn Network.message(self, number: Size) -> Message? { try @pool.get(number - 
 
 // Returns false if there's no such message.
 pub fn Network.drop(edit self, number: Size) -> Bool {
+  claim result == ((old self).message(number) is not none)
+  claim @pool.size == (old @pool).size
+  claim every other: Size {
+    @message(other) == if other == number { none } else { (old self).message(other) }
+  }
+
   edit slot = @pool.get(number - 1) else return false
   slot.take() is not none
 }
