@@ -1,8 +1,8 @@
 # Notes
 
 ## Open questions
-- Messages are numbered without limit, but N in an event stops at 999,999,999. A later message would be sent, and could never be delivered or dropped. The program follows both lines as they're written.
-- BASE stops at 999,999, so a flight that reaches revision 1,000,000 can't be amended again. That is also followed as it's written.
+- Messages are numbered without limit, but N in an event stops at 999,999,999. A later message would be sent, and could never be delivered or dropped. The program follows both lines as they're written. A run would need about 50 GB of memory to get that far. Should N have no limit?
+- BASE stops at 999,999, so a flight that reaches revision 1,000,000 can't be amended again. That is also followed as it's written, so proposing BASE 1000000 is malformed and ends the run. Should it be a refusal, or allowed?
 
 ## What must always hold
 1. Nobody agrees to a route that fails their own check, amends an old revision, or competes with one that they've already agreed to (P1).
@@ -14,7 +14,8 @@
 7. The same revision of a flight is the same route for everyone (P7).
 8. Past revision 1, nobody flies by a route other than a committed amendment's, which is within the fuel and duty caps (Purpose).
 9. A flight is locked only while an amendment is prepared for it (R4, R7).
-10. Each event is answered before the program waits for more input.
+10. Amendments, caps and first routes are kept exactly as their events gave them (R2, `flight`).
+11. Each event is answered before the program waits for more input, and a lost answer ends the run.
 
 ## Other rules
 - A line of only spaces is blank. A CR, a tab or a byte-order mark is a bad byte, so input with CR LF endings is malformed.

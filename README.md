@@ -64,8 +64,9 @@ For the output (src/main.stet):
 - Every answer that has been printed is written out before the program reads more input, and before it reports a bad line.
 
 ### Where the proofs stop
-- Apart from that last one, they're about the nodes' states and the messages in the pool. They begin after a line is parsed, and end before an answer is worded.
+- Apart from the output's, they're about the nodes' states and the messages in the pool. They begin after a line is parsed, and end before an answer is worded.
 - The cluster's claims say that nothing bad happens, and not that anything does. They'd still hold if messages were never sent, or ticks did nothing.
+- The claims for a participant, the coordinator and the network say what each does when it's called. That an event makes the right call, as `restart coord` has to for open amendments to be aborted, is only tested.
 - P5's claim takes the network's word for whether a message is blocked.
 - They cover the events that don't panic (see the last section).
 
