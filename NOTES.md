@@ -9,13 +9,16 @@
 2. A route is committed only if dispatch, fuel and crew all said yes, and silence can't keep it open for ever (P2).
 3. Once a participant has activated or aborted an amendment, no late or repeated message changes that (P3).
 4. Nobody flies by an amendment that someone else aborted, or that the coordinator hasn't committed (P4).
-5. A participant that said yes keeps its word, and the flight's lock, until it's told the decision (P5).
+5. A participant that said yes keeps its word, and the flight's lock, until the coordinator or a peer tells it the outcome (P5).
 6. When the faults stop, every amendment ends up active everywhere or aborted everywhere (P6).
 7. The same revision of a flight is the same route for everyone (P7).
 8. Past revision 1, nobody flies by a route other than a committed amendment's, which is within the fuel and duty caps (Purpose).
 9. A flight is locked only while an amendment is prepared for it (R4, R7).
 10. Amendments, caps and first routes are kept exactly as their events gave them (R2, `flight`).
 11. Each event is answered before the program waits for more input, and a lost answer ends the run.
+12. An amendment that any participant has aborted is never committed, then or later (P8).
+13. While the participants can reach each other, one consult settles an amendment at all three, unless all three are prepared for it (P9).
+14. A run with no `consult` pays nothing for it: it prints the same lines, and is no slower.
 
 ## Other rules
 - A line of only spaces is blank. A CR, a tab or a byte-order mark is a bad byte, so input with CR LF endings is malformed.
