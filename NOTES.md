@@ -1,9 +1,5 @@
 # Notes
 
-## Open questions
-- Messages are numbered without limit, but N in an event stops at 999,999,999. A later message would be sent, and could never be delivered or dropped. The program follows both lines as they're written. A run would need about 50 GB of memory to get that far. Should N have no limit?
-- BASE stops at 999,999, so a flight that reaches revision 1,000,000 can't be amended again. That is also followed as it's written, so proposing BASE 1000000 is malformed and ends the run. Should it be a refusal, or allowed?
-
 ## What must always hold
 1. Nobody agrees to a route that fails their own check, amends an old revision, or competes with one that they've already agreed to (P1).
 2. A route is committed only if dispatch, fuel and crew all said yes, and silence can't keep it open for ever (P2).

@@ -33,6 +33,11 @@ sent 7 coord crew abort A1
 
 Any message can be delivered again, so memory grows with the run. A million amendments, with their twelve million messages, take about 6 seconds and 1.2 GB.
 
+## Limits
+- BASE stops at 999,999, so a flight at revision 1,000,000 can't be amended again. Proposing that BASE is malformed, and ends the run.
+- N stops at 999,999,999. A later message is still sent, but can't be delivered or dropped.
+- A line has no set length, and is held whole before it's checked. So a line takes about as much memory as it has bytes.
+
 ## What's proved
 For the whole cluster, after any sequence of events, with any number of flights and amendments (src/cluster.stet, supported by src/invariants.stet):
 - Past revision 1, every participant's route for a flight is that of a committed amendment of the revision before. A committed amendment is within fuel planning's fuel cap and crew briefing's duty cap.
