@@ -1,5 +1,6 @@
 // Makes up input for a run: competing amendments, and a network that reorders, repeats and loses
-// messages between crashes and splits. It watches the answers, so that runs get as far as commits.
+// messages between crashes, splits and consults. It watches the answers, so that runs get as far as
+// commits.
 import random
 
 const nodes: List<Text> = ["coord", "dispatch", "fuel", "crew"]
@@ -16,7 +17,8 @@ fn Proposal.line(self) -> Text {
 
 pub type Adversary {
   rng: random.Rng,
-  calm_percent: Int,  // How many steps just move the protocol on. It varies from run to run.
+  calm_percent: Int,     // How many steps just move the protocol on. It varies from run to run.
+  consult_percent: Int,  // A third of the runs have no consults.
   sent_count: Int = 0,
   undelivered: List<Int> = [],
   caps: Map<Text, Caps> = Map(),  // Those that each flight was first set up with.
@@ -27,7 +29,8 @@ pub type Adversary {
 pub fn Adversary.new(seed: u32) -> Adversary {
   var rng = random.new(seed)
   calm_percent = 30 + rng.below(60)
-  Adversary { rng, calm_percent }
+  consult_percent = 5 * rng.below(3)
+  Adversary { rng, calm_percent, consult_percent }
 }
 
 pub fn Adversary.observe(edit self, answers: [Text]) {
@@ -44,6 +47,7 @@ pub fn Adversary.observe(edit self, answers: [Text]) {
 }
 
 pub fn Adversary.next_line(edit self) -> Text {
+  if @rng.below(100) < @consult_percent { return "consult {@one_of(nodes[1..])}" }
   if @rng.below(100) >= @calm_percent { return @disturbance() }
   if @undelivered.is_empty() { return @new_proposal() }
   "deliver {@undelivered.swap_remove(@rng.below(@undelivered.size))}"

@@ -171,6 +171,7 @@ fn Cluster.attempt(edit self, event: Event) -> List<Text> {
       ["healed"]
     }
     :show(node) => @show(node)
+    :consult(role) => @consult(role)
   }
 }
 
@@ -225,6 +226,7 @@ fn Cluster.deliver(edit self, number: MessageNumber) -> List<Text> {
   effects = match message {
     :request(role, request) => @pass_request(role, request)
     :reply(role, id, reply) => @coord.receive(role, id, reply)
+    :remark(sender, role, id, remark) => @participants[Int(role)].hear(sender, id, remark)
   }
 
   if effects.is_empty() { ["ignored {number}"] } else { @carry_out(effects) }
@@ -270,6 +272,14 @@ fn Cluster.tick(edit self, node: Node) -> List<Text> {
   if effects.is_empty() { ["idle {node.name()}"] } else { @carry_out(effects) }
 }
 
+// R11.
+fn Cluster.consult(edit self, role: Role) -> List<Text> {
+  if @network.is_down(:participant(role)) { fail Refusal.down }
+
+  effects = @participants[Int(role)].consult()
+  if effects.is_empty() { ["idle {role.name}"] } else { @carry_out(effects) }
+}
+
 fn Cluster.crash(edit self, node: Node) -> Text {
   if @network.is_down(node) { fail Refusal.down }
 
@@ -306,6 +316,7 @@ fn Cluster.carry_out(edit self, effects: [Effect]) -> List<Text> {
     :changed(node, id, change) => output.state_line(node, id, change)
     :voted(id, role, vote) => "vote {id} {role.name} {vote.name}"
     :acked(id, role) => "acked {id} {role.name}"
+    :waiting(role, id, peer) => "waiting {role.name} {id} {peer.name}"
     :sent(message) => output.sent_line(@network.send(message), message)
   })
 }

@@ -73,7 +73,7 @@ pub spec fn Coordinator.stands_by(self, message: Message) -> Bool {
   match message {
     :request(_, :prepare(amendment)) => @records.get(amendment.id)?.amendment == amendment
     :request(_, :decision(id, decision)) => @records.get(id)?.decision == decision
-    :reply(_, _, _) => false
+    :reply(_, _, _) | :remark(_, _, _, _) => false
   }
 }
 

@@ -1,5 +1,5 @@
 // The driver's events, and how each is read from a line of input.
-import ./protocol { Amendment, Amount, Base, Flight, Name, NewFlight, Node, Route }
+import ./protocol { Amendment, Amount, Base, Flight, Name, NewFlight, Node, Role, Route }
 
 pub type MessageNumber = Int where 1 <= it <= 999_999_999
 
@@ -14,6 +14,7 @@ pub type Event =
   | split(List<Node>)
   | heal
   | show(Node)
+  | consult(Role)
 
 pub type BadLine = missing | malformed
 
@@ -29,6 +30,7 @@ table Word | min_fields: Int | max_fields: Int {
   split    | 1               | 3
   heal     | 0               | 0
   show     | 1               | 1
+  consult  | 1               | 1
 }
 
 // Takes a line without its LF. Returns none if it's blank.
@@ -70,6 +72,7 @@ fn parse_fields(word: Word, fields: [Str]) -> Event? {
     :split => :split(try parse_side(fields))
     :heal => :heal
     :show => :show(try Node.from_name(fields[0]))
+    :consult => :consult(try Role.from_name(fields[0]))
   }
 }
 

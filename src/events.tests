@@ -8,6 +8,7 @@ test parse {
   "crash dispatch"        => :crash(:participant(:dispatch))
   "restart fuel"          => :restart(:participant(:fuel))
   "show crew"             => :show(:participant(:crew))
+  "consult fuel"          => :consult(:fuel)
   "split crew coord fuel" => :split([:participant(:crew), :coord, :participant(:fuel)])
 }
 
@@ -40,6 +41,7 @@ test "too few fields are missing, even if those that are there are bad" {
     "restart",
     "split",
     "show",
+    "consult",
   )
   expect parse(line) fails :missing
 }
@@ -63,6 +65,10 @@ test "an unknown word or node, a surplus field and a repeated node are malformed
     "split coord dispatch fuel crew",
   )
   expect parse(line) fails :malformed
+}
+
+test "only one participant can consult, and the coordinator can't" {
+  expect parse(each("consult coord", "consult fuel crew")) fails :malformed
 }
 
 test "a number is plain digits within its range" {

@@ -94,7 +94,7 @@ pub spec fn is_safe_to_deliver(
     :request(_, _) => coord.stands_by(message)
     :reply(role, id, :vote(:yes)) =>
       has_promised(nodes[Int(role)], id) or coord.records.get(id)?.decision == :abort
-    :reply(_, _, _) => true
+    :reply(_, _, _) | :remark(_, _, _, _) => true
   }
 }
 

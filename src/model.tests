@@ -46,8 +46,9 @@ pub fn Model.answer(edit self, line: Str) -> List<Text> {
       @pool.swap_remove(number(n))
       @say("dropped {n}")
     }
-    ["tick" | "crash", node] if @down.has(node) => @say("refused down")
+    ["tick" | "crash" | "consult", node] if @down.has(node) => @say("refused down")
     ["tick", node] => @tick(node)
+    ["consult", node] => @consult(node)
     ["crash", node] => @crash(node)
     ["restart", node] => @restart(node)
     ["split", ..] => {
@@ -113,6 +114,7 @@ fn Model.deliver(edit self, n: Int) {
   if @down.has(receiver) or @side.has(sender) != @side.has(receiver) { return @say("blocked {n}") }
 
   match (kind, @state(receiver, id)) {
+    _ if sender != "coord" and receiver != "coord" => @deliver_from_peer(sender, receiver, kind, id)
     ("prepare", "prepared") => @send(receiver, "coord", "yes", id)
     ("prepare", "aborted") => @send(receiver, "coord", "no", id)
     ("prepare", "") => @vote(receiver, id)
@@ -122,10 +124,7 @@ fn Model.deliver(edit self, n: Int) {
       @decide(id)
     }
     ("commit", "prepared") => {
-      edit plan = @plans[(receiver, @proposals[id].flight)]
-      plan.revision = @proposals[id].base + 1
-      plan.route = @proposals[id].route
-      @become(receiver, id, "active")
+      @activate(receiver, id)
       @send(receiver, "coord", "ack", id)
     }
     ("abort", "prepared" | "") => {
@@ -139,6 +138,37 @@ fn Model.deliver(edit self, n: Int) {
   }
 
   if @printed.is_empty() { @say("ignored {n}") }
+}
+
+fn Model.deliver_from_peer(edit self, sender: Text, receiver: Text, kind: Text, id: Text) {
+  third = participants.filter(node => node != sender and node != receiver)[0]
+  match (kind, @state(receiver, id)) {
+    ("ask", "active") => @send(receiver, sender, "commit", id)
+    ("ask", "aborted") => @send(receiver, sender, "abort", id)
+    ("ask", "prepared") => @send(receiver, sender, "unsure", id)
+    ("ask", "") => {
+      @become(receiver, id, "aborted", "asked")
+      @send(receiver, "coord", "no", id)
+      @send(receiver, sender, "abort", id)
+    }
+    ("commit", "prepared") => {
+      @activate(receiver, id)
+      @send(receiver, third, "commit", id)
+    }
+    ("abort", "prepared" | "") => {
+      @become(receiver, id, "aborted", "peer")
+      @send(receiver, third, "abort", id)
+    }
+    ("unsure", "prepared") => @say("waiting {receiver} {id} {sender}")
+    else => {}
+  }
+}
+
+fn Model.activate(edit self, node: Text, id: Text) {
+  edit plan = @plans[(node, @proposals[id].flight)]
+  plan.revision = @proposals[id].base + 1
+  plan.route = @proposals[id].route
+  @become(node, id, "active")
 }
 
 fn Model.vote(edit self, node: Text, id: Text) {
@@ -200,6 +230,16 @@ fn Model.tick_coordinator(edit self, id: Text) {
       if not @acks.has((node, id)) { @send_decision(node, id) }
     }
   }
+}
+
+fn Model.consult(edit self, node: Text) {
+  for id in @proposals.keys().sorted() {
+    for peer in participants {
+      if @state(node, id) == "prepared" and peer != node { @send(node, peer, "ask", id) }
+    }
+  }
+
+  if @printed.is_empty() { @say("idle {node}") }
 }
 
 fn Model.crash(edit self, node: Text) {

@@ -33,3 +33,17 @@ test "a split blocks both directions until it's replaced or healed" {
   network.heal()
   expect not network.is_blocked(message)
 }
+
+test "a message between participants is blocked by its own two ends, and not by the coordinator" {
+  ask = Message.remark(:fuel, :crew, "A1", :ask)
+  var network = Network()
+  network.take_down(:coord)
+  network.take_down(:participant(:fuel))
+  network.split([:participant(:fuel), :participant(:crew)])
+  expect not network.is_blocked(ask)
+  network.split([:participant(each(:fuel, :crew))])
+  expect network.is_blocked(ask)
+  network.heal()
+  network.take_down(:participant(:crew))
+  expect network.is_blocked(ask)
+}

@@ -22,6 +22,9 @@ pub fn sent_line(number: Int, message: Message) -> Text {
     :reply(_, id, :vote(vote)) => "{vote.name} {id}"
     :reply(_, id, :ack) => "ack {id}"
     :reply(_, id, :query) => "query {id}"
+    :remark(_, _, id, :ask) => "ask {id}"
+    :remark(_, _, id, :unsure) => "unsure {id}"
+    :remark(_, _, id, :decision(decision)) => "{decision.name} {id}"
   }
 
   "sent {number} {message.sender().name()} {message.receiver().name()} {kind_and_id}"

@@ -1,7 +1,7 @@
 // Dispatch, fuel planning or crew briefing. All of a participant's state survives a crash.
 import ./protocol {
   Amendment, Decision, Effect, Flight, Message, Name, NewFlight, ParticipantState, Reply, Request,
-  Role, Change,
+  Role, Change, Reason, Remark,
 }
 import ./rules
 
@@ -118,11 +118,25 @@ pub fn Participant.receive(edit self, request: Request) -> List<Effect> {
   }
 }
 
+// Takes a peer's remark. Returns no effects if it's ignored.
+pub fn Participant.hear(edit self, sender: Role, id: Name, remark: Remark) -> List<Effect> {
+  match remark {
+    :ask => @answer(sender, id)
+    :decision(decision) => @follow_peer(sender, id, decision)
+    :unsure => if @prepared.has(id) { [:waiting(@role, id, sender)] } else { [] }
+  }
+}
+
 // Asks the coordinator about each prepared amendment (R9).
 pub fn Participant.tick(self) -> List<Effect> {
   claim every effect in result { effect is :sent(message) and @stands_by(message) }
 
   @prepared.keys().sorted().map(id => @send(id, :query))
+}
+
+// Asks both peers about each prepared amendment (R11).
+pub fn Participant.consult(self) -> List<Effect> {
+  @prepared.keys().sorted().flat_map(id => @peers().map(peer => @tell(peer, id, :ask)))
 }
 
 // R4.
@@ -140,10 +154,7 @@ fn Participant.vote_on(edit self, amendment: Frozen<Amendment>) -> List<Effect> 
 
   id = amendment.id
   edit flight = @flights.get(amendment.flight) else panic("a proposed flight has been set up")
-  if rules.vote(@role, flight, amendment.value) is :no(reason) {
-    @states[id] = :aborted
-    return [@changed(id, :aborted(reason)), @send(id, :vote(:no))]
-  }
+  if rules.vote(@role, flight, amendment.value) is :no(reason) { return @refuse(id, reason) }
 
   flight.lock = id
   @states[id] = :prepared
@@ -163,21 +174,63 @@ fn Participant.receive_decision(edit self, id: Name, decision: Decision) -> List
 
   if before == after { return [@send(id, :ack)] }
 
-  @states[id] = after
+  @settle(id, after)
+  [@changed(id, change), @send(id, :ack)]
+}
+
+// R12.
+fn Participant.answer(edit self, asker: Role, id: Name) -> List<Effect> {
+  match @states.get(id) {
+    some(:active) => [@tell(asker, id, :decision(:commit))]
+    some(:aborted) => [@tell(asker, id, :decision(:abort))]
+    some(:prepared) => [@tell(asker, id, :unsure)]
+    none => @refuse(id, :asked) + [@tell(asker, id, :decision(:abort))]
+  }
+}
+
+// R13.
+fn Participant.follow_peer(edit self, sender: Role, id: Name, decision: Decision) -> List<Effect> {
+  before: ParticipantState? = @states.get(id)
+  after = rules.state_after(before, decision) else return []
+  if before == after { return [] }
+
+  @settle(id, after)
+  change: Change = if after == :active { :active } else { :aborted(:peer) }
+  third = @peers().filter(peer => peer != sender)
+  [@changed(id, change)] + third.map(peer => @tell(peer, id, :decision(decision)))
+}
+
+// Votes no on an amendment that has no state, so that it can never get this participant's yes.
+fn Participant.refuse(edit self, id: Name, reason: Reason) -> List<Effect> {
+  proved require not @states.has(id)
+
+  @states[id] = :aborted
+  [@changed(id, :aborted(reason)), @send(id, :vote(:no))]
+}
+
+// Records an outcome. A prepared amendment frees its lock, and amends its flight if it's active.
+fn Participant.settle(edit self, id: Name, outcome: ParticipantState) {
+  proved require outcome != :prepared
+
+  @states[id] = outcome
   if @prepared.swap_remove(id) is some(amendment) {
     edit flight = @flights.get(amendment.flight) else panic("a prepared flight has been set up")
     flight.lock = none
-    if after == :active {
+    if outcome == :active {
       flight.revision = amendment.base + 1
       flight.route = amendment.route
     }
   }
-
-  [@changed(id, change), @send(id, :ack)]
 }
+
+fn Participant.peers(self) -> List<Role> { Role.all.filter(role => role != @role) }
 
 fn Participant.changed(self, id: Name, change: Change) -> Effect {
   :changed(:participant(@role), id, change)
 }
 
 fn Participant.send(self, id: Name, reply: Reply) -> Effect { :sent(:reply(@role, id, reply)) }
+
+fn Participant.tell(self, peer: Role, id: Name, remark: Remark) -> Effect {
+  :sent(:remark(@role, peer, id, remark))
+}

@@ -13,6 +13,7 @@ fn prepare(id: Name, flight: Name = "BA1", fuel: protocol.Amount = 100) -> Reque
 
 fn became(id: Name, change: Change) -> Effect { :changed(:participant(:fuel), id, change) }
 fn replied(id: Name, reply: Reply) -> Effect { :sent(:reply(:fuel, id, reply)) }
+fn told(peer: Role, id: Name, remark: Remark) -> Effect { :sent(:remark(:fuel, peer, id, remark)) }
 
 test "a yes takes the lock, and is repeated on request" {
   var planner = fuel_planner()
@@ -68,4 +69,63 @@ test "a tick queries what's still prepared, in byte order" {
   expect planner.tick() == [replied("B", :query), replied("a", :query)]
   _ = planner.receive(:decision("B", each(Decision.all)))
   expect planner.tick() == [replied("a", :query)]
+}
+
+test "an ask is answered from the state that it finds" {
+  var planner = fuel_planner()
+  _ = planner.receive(prepare("A1"))
+  expect planner.hear(:crew, "A1", :ask) == [told(:crew, "A1", :unsure)]
+
+  decision = each(Decision.all)
+  _ = planner.receive(:decision("A1", decision))
+  expect planner.hear(:crew, "A1", :ask) == [told(:crew, "A1", :decision(decision))]
+}
+
+test "an ask that overtakes its prepare gives up the vote for good, and frees no lock" {
+  var planner = fuel_planner()
+  _ = planner.receive(prepare("A1"))
+  abort = told(:dispatch, "A2", :decision(:abort))
+  expect planner.hear(:dispatch, "A2", :ask)
+    == [became("A2", :aborted(:asked)), replied("A2", :vote(:no)), abort]
+  expect planner.hear(:dispatch, "A2", :ask) == [abort]
+  expect planner.flights["BA1"].lock == "A1"
+
+  _ = planner.receive(:decision("A1", :abort))
+  expect planner.receive(prepare("A2")) == [replied("A2", :vote(:no))]
+}
+
+test "a peer's commit amends the flight, and goes on to the third participant once, with no ack" {
+  (sender, third) = each((Role.dispatch, Role.crew), (Role.crew, Role.dispatch))
+  var planner = fuel_planner()
+  expect planner.hear(sender, "A1", :decision(:commit)).is_empty()
+  _ = planner.receive(prepare("A1"))
+  expect planner.hear(sender, "A1", :decision(:commit))
+    == [became("A1", :active), told(third, "A1", :decision(:commit))]
+  expect planner.hear(sender, "A1", :decision(each(Decision.all))).is_empty()
+  expect planner.flights["BA1"] == Flight { ..filed, revision: 2, route: "AA-CC" }
+  expect planner.receive(:decision("A1", :commit)) == [replied("A1", :ack)]
+}
+
+test "a peer's abort frees its own lock and no other, and goes on even if it's the first news" {
+  var planner = fuel_planner()
+  _ = planner.receive(prepare("A1"))
+  expect planner.hear(:crew, "A2", :decision(:abort))
+    == [became("A2", :aborted(:peer)), told(:dispatch, "A2", :decision(:abort))]
+  expect planner.flights["BA1"].lock == "A1"
+  expect planner.hear(:dispatch, "A1", :decision(:abort))
+    == [became("A1", :aborted(:peer)), told(:crew, "A1", :decision(:abort))]
+  expect planner.hear(:crew, "A1", :decision(each(Decision.all))).is_empty()
+  expect planner.flights["BA1"] == filed
+}
+
+test "an unsure peer is reported each time, but only while the amendment is prepared" {
+  var planner = fuel_planner()
+  expect planner.hear(:crew, "A1", :unsure).is_empty()
+  _ = planner.receive(prepare("A1"))
+  for _ in 0..2 {
+    expect planner.hear(:crew, "A1", :unsure) == [:waiting(:fuel, "A1", :crew)]
+  }
+
+  _ = planner.receive(:decision("A1", each(Decision.all)))
+  expect planner.hear(:crew, "A1", :unsure).is_empty()
 }

@@ -46,9 +46,8 @@ fn Run.expect_agreement(self, node: Participant) {
 fn Run.expect_still_prepared(self, before: Participant, after: Participant, delivered: Text?) {
   for id, state in before.states {
     if state != :prepared { continue }
-    if ["commit", "abort"].any(kind => delivered == "coord {after.role.name} {kind} {id}") {
-      continue
-    }
+    decisions = ["commit", "abort"].map(kind => " {after.role.name} {kind} {id}")
+    if delivered is some(message) and decisions.any(end => message.ends_with(end)) { continue }
 
     expect after.states[id] == :prepared
     expect after.flights[@nodes.coord.records[id].amendment.flight].lock == id
@@ -109,7 +108,7 @@ test "the random runs reach every outcome, and amend a flight more than once" {
 
   expect highest_revision >= 3
   for reason in Reason.all { expect printed.contains("aborted {reason.name}") }
-  for answer in ["already", "refused conflict", "blocked", "ignored", "dropped"] {
+  for answer in ["already", "refused conflict", "blocked", "ignored", "dropped", "waiting"] {
     expect printed.contains(answer)
   }
 }

@@ -40,7 +40,18 @@ pub type Decision = commit | abort
 pub type ParticipantState = prepared | active | aborted
 
 // Why a node aborted an amendment.
-pub type Reason = busy | stale | unchanged | fuel | duty | decision | vote | timeout | restart
+pub type Reason =
+  | busy
+  | stale
+  | unchanged
+  | fuel
+  | duty
+  | decision
+  | vote
+  | timeout
+  | restart
+  | asked
+  | peer
 
 // A state that a node has just moved an amendment to.
 pub type Change = open | committed | prepared | active | aborted(Reason)
@@ -62,14 +73,22 @@ pub fn Node.from_name(name: Str) -> Node? {
 pub type Request = prepare(Frozen<Amendment>) | decision(Name, Decision)
 pub type Reply = vote(Vote) | ack | query
 
-// Every message has the coordinator at one end, so it only names the participant at the other.
-pub type Message = request(Role, Request) | reply(Role, Name, Reply)
+// What one participant says to another about an amendment.
+pub type Remark = ask | unsure | decision(Decision)
+
+// A request or a reply has the coordinator at one end, so it only names the participant at the
+// other.
+pub type Message =
+  | request(Role, Request)
+  | reply(Role, Name, Reply)
+  | remark(sender: Role, receiver: Role, Name, Remark)
 
 // What a node did in one step. Nodes return these in order, for the driver to send and print.
 pub type Effect =
   | changed(Node, Name, Change)
   | voted(Name, Role, Vote)
   | acked(Name, Role)
+  | waiting(Role, Name, peer: Role)
   | sent(Message)
 
 // The amendment that a request is about.
@@ -83,13 +102,13 @@ pub spec fn Request.id(self) -> Name {
 pub fn Message.sender(self) -> Node {
   match self {
     :request(_, _) => :coord
-    :reply(role, _, _) => :participant(role)
+    :reply(role, _, _) | :remark(role, _, _, _) => :participant(role)
   }
 }
 
 pub fn Message.receiver(self) -> Node {
   match self {
-    :request(role, _) => :participant(role)
+    :request(role, _) | :remark(_, role, _, _) => :participant(role)
     :reply(_, _, _) => :coord
   }
 }
