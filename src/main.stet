@@ -33,7 +33,8 @@ fn answer_events() uses Stdin, Console, Stdout.flush {
   var nodes = Cluster(), lines = streams.LineReader(system.no_limit)
   while lines.next(read_more) {
     // The reader's own `line` would also remove a CR, which has to be reported as a bad byte.
-    (line, _) = lines.line_with_ending().cut('\n')
+    with_ending = lines.line_with_ending()
+    line = with_ending.strip_suffix("\n") else with_ending
     parsed = events.parse(line) catch problem {
       flush_answers()
       fail Stop.bad_line(lines.number, problem)

@@ -42,7 +42,8 @@ pub fn Network.drop(edit self, number: Size) -> Bool {
 
 // R3. It doesn't matter whether the sender is down.
 pub fn Network.is_blocked(self, message: Message) -> Bool {
-  @is_down(message.receiver()) or @side.has(message.sender()) != @side.has(message.receiver())
+  receiver = message.receiver()
+  @is_down(receiver) or @side.has(message.sender()) != @side.has(receiver)
 }
 
 pub fn Network.is_down(self, node: Node) -> Bool { @down.has(node) }
