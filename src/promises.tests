@@ -1,10 +1,12 @@
-// P4 to P7 of SPEC.md, which are about the whole cluster. P6 has no proof, so it rests on these.
+// P4 to P9 of SPEC.md, which are about the whole cluster. P6 and P9 have no proof, so they rest on
+// these.
+import random
 import ./adversary { Adversary }
 import ./cluster { Cluster }
 import ./events
 import ./model { Model }
 import ./participant { Participant }
-import ./protocol { Reason }
+import ./protocol { Name, Reason, Role }
 
 // A cluster whose safety and answers are checked after every event.
 type Run {
@@ -28,6 +30,7 @@ fn Run.step(edit self, line: Str) -> ignorable List<Text> {
     @expect_agreement(node)
     @expect_still_prepared(before[at], node, delivered)
     @expect_same_routes(node)
+    @expect_aborts_stand(before[at], node)
   }
 
   answers
@@ -64,6 +67,19 @@ fn Run.expect_same_routes(self, node: Participant) {
   }
 }
 
+// P8.
+fn Run.expect_aborts_stand(self, before: Participant, after: Participant) {
+  expect before.states.all((id, state) => state != :aborted or after.states[id] == :aborted)
+  for id, state in after.states {
+    expect state != :aborted or @nodes.coord.records[id].decision != :commit
+  }
+}
+
+fn Run.expect_settled(self, id: Name) {
+  expect @nodes.participants.all(node => node.states.get(id) == :active)
+    or @nodes.participants.all(node => node.states.get(id) == :aborted)
+}
+
 // P6. Every earlier message counts as lost. One tick is enough when all that follows is delivered.
 fn Run.expect_recovery(edit self) {
   var delivered_count = @sent.size
@@ -75,13 +91,8 @@ fn Run.expect_recovery(edit self) {
     @step("deliver {delivered_count}")
   }
 
-  participants = @nodes.participants
-  for id, _ in @nodes.coord.records {
-    expect participants.all(node => node.states.get(id) == :active)
-      or participants.all(node => node.states.get(id) == :aborted)
-  }
-
-  expect participants.all(node => node.flights.all((_, flight) => flight.lock is none))
+  for id, _ in @nodes.coord.records { @expect_settled(id) }
+  expect @nodes.participants.all(node => node.flights.all((_, flight) => flight.lock is none))
   expect @step("tick coord") == ["idle coord"]
 }
 
@@ -89,6 +100,49 @@ test "random faults never break agreement, and everything settles after them" (s
   var run = Run {}, player = Adversary(seed)
   for _ in 0..400 { player.observe(run.step(player.next_line())) }
   run.expect_recovery()
+}
+
+// The amendments that P9 says a consult by this participant will settle.
+fn Run.left_to_peers(self, role: Role) -> List<Name> {
+  @nodes.participants[Int(role)].prepared.keys().filter(id => {
+    @nodes.participants.any(node => node.states.get(id) != :prepared)
+  })
+}
+
+// Returns the numbers of the messages that the line sends.
+fn Run.sent_by(edit self, line: Str) -> List<Int> {
+  count = @sent.size
+  @step(line)
+  List.filled_by(@sent.size - count, at => count + at + 1)
+}
+
+// P9, in a random order. The coordinator may be up, down or cut off.
+fn Run.expect_consult_settles(edit self, role: Role, edit rng: random.Rng) {
+  for node in Role.all { @step("restart {node.name}") }
+  @step(["heal", "split coord"][rng.below(2)])
+  if rng.below(2) == 0 { @step("crash coord") }
+
+  ids = @left_to_peers(role)
+  var pending = @sent_by("consult {role.name}")
+  while not pending.is_empty() {
+    pending += @sent_by("deliver {pending.swap_remove(rng.below(pending.size))}")
+  }
+
+  for id in ids { @expect_settled(id) }
+}
+
+test "a consult in the middle of a random run settles all that a peer isn't prepared for" (
+  seed: u32,
+) {
+  var run = Run {}, player = Adversary(seed), rng = random.new(seed)
+  for _ in 0..200 {
+    player.observe(run.step(player.next_line()))
+    role = Role.all[rng.below(3)]
+    if run.left_to_peers(role).is_empty() { continue }
+
+    var consulting = copy run
+    consulting.expect_consult_settles(role, edit rng)
+  }
 }
 
 test "the random runs reach every outcome, and amend a flight more than once" {
