@@ -223,18 +223,19 @@ test "every state that one amendment can reach is safe, and can settle" {
   expect state_count > 1000  // The search must not stop early.
 }
 
+// How far the amendment has got at each node. The votes on a decided one no longer matter.
+fn Run.progress(self, id: Name) -> Text {
+  states = @nodes.participants.map(node => node.states.get(id)?.name else "-")
+  tally = @nodes.coord.tally(id)
+  at_coord = @nodes.coord.records[id].decision?.name
+    else "{tally.votes.map(vote => vote?.name else "-")} {tally.age}"
+  "{id} {states} {at_coord}"
+}
+
 // With two amendments there are too many states to tell them all apart. So this leaves out acks and
 // queries, which only decide when a decision is sent again, and the votes on a decided amendment.
 fn Run.contest_fingerprint(self) -> Text {
-  var parts = List<Text>()
-  for id, record in @nodes.coord.records {
-    states = @nodes.participants.map(node => node.states.get(id)?.name else "-")
-    tally = @nodes.coord.tally(id)
-    progress =
-      record.decision?.name else "{tally.votes.map(vote => vote?.name else "-")} {tally.age}"
-    parts.push("{id} {states} {progress}")
-  }
-
+  var parts = @nodes.coord.records.keys().map(id => @progress(id))
   for node in @nodes.participants {
     flight = node.flights["F"]
     parts.push("{flight.revision} {flight.route} {flight.lock else "-"}")
@@ -283,4 +284,72 @@ test "two amendments of one flight are safe in every order, and can settle" {
 
   expect flown.keys().sorted() == ["1 R0", "2 RA", "{base + 1} RB"]
   expect reasons.keys().sorted() == ["busy", "decision", "restart", "stale", "timeout", "vote"]
+}
+
+// Whether a message about A could still change a state or a vote. An ask can only do so where A has
+// no state, since one that draws an answer does no more than a new consult would.
+fn Run.can_matter(self, message: Str) -> Bool {
+  [_, receiver, kind, _] = message.words().list() else panic("a message has four words")
+  role = Role.from_name(receiver)
+    else return (kind == "yes" or kind == "no") and @nodes.coord.records["A"].decision is none
+
+  match @nodes.participants[Int(role)].states.get("A") {
+    none => kind != "unsure"
+    some(:prepared) => kind == "commit" or kind == "abort"
+    some(:active | :aborted) => false
+  }
+}
+
+// With consults there are too many sets of messages to tell them all apart.
+fn Run.consult_fingerprint(self) -> Text {
+  "{@progress("A")} {Set.of(@sent).keys().filter(message => @can_matter(message)).sorted()}"
+}
+
+// P9. Delivers the pending messages, and those that follow from them, in every order. `seen` has
+// the points that have been tried already.
+fn Run.expect_every_order_settles(self, pending: [Int], is_coord_down: Bool, edit seen: Set<Text>) {
+  messages = pending.map(number => @sent[number - 1]).sorted()
+  if not seen.add("{@progress("A")} {is_coord_down} {messages}") { return }
+  if pending.is_empty() { @expect_settled("A") }
+
+  for number in pending {
+    var next = copy self
+    following = pending.filter(other => other != number) + next.sent_by("deliver {number}")
+    next.expect_every_order_settles(following, is_coord_down, edit seen)
+  }
+}
+
+fn Run.expect_any_consult_settles(self, edit seen: Set<Text>) {
+  if not seen.add(@progress("A")) { return }
+
+  for role in Role.all {
+    if @left_to_peers(role).is_empty() { continue }
+    for is_coord_down in [false, true] {
+      var run = copy self
+      if is_coord_down { run.step("crash coord") }
+      asks = run.sent_by("consult {role.name}")
+      run.expect_every_order_settles(asks, is_coord_down, edit seen)
+    }
+  }
+}
+
+test "with consults, every state of one amendment is safe, and one consult settles it" {
+  set_time_limit(120s)
+  var start = Run {}, tried = Set<Text>(), reasons = Set<Text>()
+  start.step("flight F R0 100 60")
+  start.step("propose A F 1 R1 {each(100, 101)} 60")
+
+  state_count = search(
+    start,
+    run => run.moves() + Role.all.map(role => "consult {role.name}"),
+    run => run.consult_fingerprint(),
+    (run, answers) => {
+      run.expect_any_consult_settles(edit tried)
+      for answer in answers {
+        if answer.cut_text(" aborted ").1 is some(reason) { reasons.add(reason) }
+      }
+    },
+  )
+  expect state_count > 400 and tried.size > 4000  // Neither search may stop early.
+  expect reasons.has("asked") and reasons.has("peer")
 }
