@@ -2,13 +2,15 @@
 import ./coordinator { Coordinator, keeps_records }
 import ./events { Event, MessageNumber }
 import ./invariants {
-  are_safe_to_send, can_catch_up, has_applied_active, has_checked_promises, is_in_step,
-  is_safe_to_deliver, request_keeps_routes,
+  are_safe_to_send, can_catch_up, has_applied_active, has_checked_promises, is_in_step, is_doomed,
+  is_safe_to_deliver, message_keeps_routes,
 }
 import ./network { Network }
 import ./output
 import ./participant { Participant }
-import ./protocol { Amendment, Effect, Flight, Message, Name, NewFlight, Node, Request, Role }
+import ./protocol {
+  Amendment, Effect, Flight, Message, Name, NewFlight, Node, Remark, Request, Role,
+}
 
 pub type Cluster {
   pub readonly coord: Coordinator,
@@ -33,6 +35,12 @@ pub type Cluster {
       }
     }
   }
+  // P8. An amendment that's aborted anywhere isn't committed. `apply` claims that it stays aborted.
+  claim every node in @participants {
+    every id, state in node.states {
+      if state == :aborted { @coord.records.get(id)?.decision != :commit }
+    }
+  }
   // The hazard in SPEC.md's Purpose. Past revision 1, everyone flies by the route of an amendment
   // that was committed, and that is within fuel planning's and crew briefing's caps.
   claim every node in @participants {
@@ -52,6 +60,11 @@ pub type Cluster {
   }
   claim every node in @participants { has_applied_active(node, @coord) }
   claim every node in @participants { has_checked_promises(node, @coord) }
+  claim every node in @participants {
+    every id, state in node.states {
+      if state == :aborted { is_doomed(id, @coord, @participants) }
+    }
+  }
   claim every slot in @network.pool {
     if slot is some(message) { is_safe_to_deliver(message, @coord, @participants) }
   }
@@ -87,10 +100,18 @@ spec fn stays_prepared(
     every id, amendment in node.prepared {
       (after[at].states.get(id) == :prepared
           and after[at].flights.get(amendment.flight)?.lock == id)
-        or (delivered is some(:request(role, :decision(decided, _)))
+        or (delivered
+            is some(:request(role, :decision(decided, _)) | :remark(_, role, decided, :decision(_)))
           and role == node.role
           and decided == id)
     }
+  }
+}
+
+// Whether every amendment that was active or aborted at a participant still is.
+spec fn keeps_outcomes(before: [Participant; 3], after: [Participant; 3]) -> Bool {
+  every at, node in before {
+    every id, state in node.states { state == :prepared or after[at].states.get(id) == state }
   }
 }
 
@@ -140,6 +161,9 @@ pub fn Cluster.apply(edit self, event: Event) -> List<Text> {
   // P5. A prepared amendment stays prepared, with its lock, until its decision is delivered there.
   claim stays_prepared(old @participants, @participants, (old self).delivered_by(event))
 
+  // So P8's "then or later" follows from the type's claim.
+  claim keeps_outcomes(old @participants, @participants)
+
   // So the amendment and the caps that it's checked against are the ones that the events gave.
   claim records_as_proposed(old @coord, @coord, event)
   claim flights_as_set_up(old @participants, @participants, event)
@@ -150,6 +174,7 @@ pub fn Cluster.apply(edit self, event: Event) -> List<Text> {
 
 fn Cluster.attempt(edit self, event: Event) -> List<Text> {
   claim stays_prepared(old @participants, @participants, (old self).delivered_by(event))
+  claim keeps_outcomes(old @participants, @participants)
   claim records_as_proposed(old @coord, @coord, event)
   claim flights_as_set_up(old @participants, @participants, event)
   claim keeps_set_ups(old @participants, @participants)
@@ -181,6 +206,7 @@ fn Cluster.has_flight(self, name: Name) -> Bool {
 
 fn Cluster.add_flight(edit self, name: Name, flight: NewFlight) -> Text {
   claim stays_prepared(old @participants, @participants, none)
+  claim keeps_outcomes(old @participants, @participants)
   claim flights_as_set_up(old @participants, @participants, :flight(name, flight))
 
   if @has_flight(name) { fail Refusal.exists }
@@ -217,6 +243,7 @@ fn Cluster.propose(edit self, amendment: Amendment) -> List<Text> {
 // R3.
 fn Cluster.deliver(edit self, number: MessageNumber) -> List<Text> {
   claim stays_prepared(old @participants, @participants, (old self).delivered_by(:deliver(number)))
+  claim keeps_outcomes(old @participants, @participants)
   claim flights_as_set_up(old @participants, @participants, :deliver(number))
   claim keeps_set_ups(old @participants, @participants)
 
@@ -226,7 +253,7 @@ fn Cluster.deliver(edit self, number: MessageNumber) -> List<Text> {
   effects = match message {
     :request(role, request) => @pass_request(role, request)
     :reply(role, id, reply) => @coord.receive(role, id, reply)
-    :remark(sender, role, id, remark) => @participants[Int(role)].hear(sender, id, remark)
+    :remark(sender, role, id, remark) => @pass_remark(sender, role, id, remark)
   }
 
   if effects.is_empty() { ["ignored {number}"] } else { @carry_out(effects) }
@@ -237,6 +264,7 @@ fn Cluster.deliver(edit self, number: MessageNumber) -> List<Text> {
 inline fn Cluster.pass_request(edit self, role: Role, request: Request) -> List<Effect> {
   proved require @coord.stands_by(:request(role, request))
   claim stays_prepared(old @participants, @participants, :request(role, request))
+  claim keeps_outcomes(old @participants, @participants)
   claim keeps_set_ups(old @participants, @participants)
   claim are_safe_to_send(result, @coord, @participants)
 
@@ -249,7 +277,35 @@ inline fn Cluster.pass_request(edit self, role: Role, request: Request) -> List<
       can_catch_up(after, other, name) and can_catch_up(other, after, name)
     }
   } by {
-    request_keeps_routes(before, after, request, other, @coord, name)
+    message_keeps_routes(before, after, request.id(), request.told_decision(), other, @coord, name)
+  }
+
+  effects
+}
+
+fn Cluster.pass_remark(
+  edit self,
+  sender: Role,
+  role: Role,
+  id: Name,
+  remark: Remark,
+) -> List<Effect> {
+  proved require is_safe_to_deliver(:remark(sender, role, id, remark), @coord, @participants)
+  claim stays_prepared(old @participants, @participants, :remark(sender, role, id, remark))
+  claim keeps_outcomes(old @participants, @participants)
+  claim keeps_set_ups(old @participants, @participants)
+  claim are_safe_to_send(result, @coord, @participants)
+
+  spec before = @participants[Int(role)]
+  effects = @participants[Int(role)].hear(sender, id, remark)
+  spec after = @participants[Int(role)]
+  prove has_applied_active(after, @coord)
+  prove every other in old @participants {
+    every name: Name {
+      can_catch_up(after, other, name) and can_catch_up(other, after, name)
+    }
+  } by {
+    message_keeps_routes(before, after, id, remark.told_decision(), other, @coord, name)
   }
 
   effects

@@ -1,18 +1,19 @@
 // The facts that carry the cluster's promises from one event to the next. Only proofs use these.
 import ./coordinator { Coordinator }
 import ./participant { Participant, keeps_flights, keeps_states }
-import ./protocol { Effect, Message, Name, Request }
+import ./protocol { Decision, Effect, Message, Name }
 
-// Whether a participant has said yes to the amendment, and hasn't aborted it since.
-spec fn has_promised(node: Participant, id: Name) -> Bool {
-  node.states.get(id) == :prepared or node.states.get(id) == :active
+// Whether the amendment can never be committed. After a veto, the coordinator may still have it
+// open and hold the yes of a participant that has since followed a peer's abort.
+pub spec fn is_doomed(id: Name, coord: Coordinator, nodes: [Participant; 3]) -> Bool {
+  coord.records.get(id)?.decision == :abort or any node in nodes { node.has_vetoed(id) }
 }
 
-// Whether the two mean the same amendment by an ID, and each yes that's relied on is still good.
+// Whether the two mean the same amendment by an ID, and each yes that's relied on was given.
 pub spec fn is_in_step(node: Participant, coord: Coordinator) -> Bool {
   (every id, amendment in node.prepared { coord.records.get(id)?.amendment == amendment })
     and every id: Name {
-      if coord.relies_on_yes(node.role, id) { has_promised(node, id) }
+      if coord.relies_on_yes(node.role, id) { node.promised.has(id) }
     }
 }
 
@@ -45,19 +46,22 @@ pub spec fn can_catch_up(node: Participant, other: Participant, name: Name) -> B
 
 // A commit is the hard case. `other` said yes too, so it has either prepared the same amendment or
 // already applied it.
-pub proof fn request_keeps_routes(
+pub proof fn message_keeps_routes(
   before: Participant,
   after: Participant,
-  request: Request,
+  id: Name,
+  told: Decision?,
   other: Participant,
   coord: Coordinator,
   name: Name,
 ) {
-  require coord.stands_by(:request(before.role, request))
-  require keeps_states(before, after, request) and keeps_flights(before, after, request)
-  require if request is :decision(id, :commit) and before.prepared.has(id) {
-    after.states.get(id) == :active
+  require if told == :commit {
+    coord.records.get(id)?.decision == :commit and other.states.get(id) != :aborted
   }
+
+  require if told == :abort { other.states.get(id) != :active }
+  require keeps_states(before, after, id, told) and keeps_flights(before, after, id, told)
+  require if told == :commit and before.prepared.has(id) { after.states.get(id) == :active }
 
   require is_in_step(before, coord)
     and is_in_step(other, coord)
@@ -66,9 +70,7 @@ pub proof fn request_keeps_routes(
   claim can_catch_up(after, other, name)
   claim can_catch_up(other, after, name)
 
-  if request is :decision(id, :commit) and before.flights.get(name)?.lock == id {
-    prove has_promised(other, id)
-  }
+  if told == :commit and before.flights.get(name)?.lock == id { prove other.promised.has(id) }
 }
 
 // Whether each amendment that's active here is committed, and has moved its flight past its base.
@@ -83,8 +85,8 @@ pub spec fn has_applied_active(node: Participant, coord: Coordinator) -> Bool {
   }
 }
 
-// What's true of a message from when it's sent, however late or often it's delivered. A no, an ack
-// or a query can't lead to a commit, so safety doesn't depend on those.
+// What's true of a message from when it's sent, however late or often it's delivered. The other
+// kinds can't lead to a commit or undo a yes, so safety doesn't depend on those.
 pub spec fn is_safe_to_deliver(
   message: Message,
   coord: Coordinator,
@@ -92,8 +94,9 @@ pub spec fn is_safe_to_deliver(
 ) -> Bool {
   match message {
     :request(_, _) => coord.stands_by(message)
-    :reply(role, id, :vote(:yes)) =>
-      has_promised(nodes[Int(role)], id) or coord.records.get(id)?.decision == :abort
+    :reply(role, id, :vote(:yes)) => nodes[Int(role)].promised.has(id)
+    :remark(_, _, id, :decision(:commit)) => coord.records.get(id)?.decision == :commit
+    :remark(_, _, id, :decision(:abort)) => is_doomed(id, coord, nodes)
     :reply(_, _, _) | :remark(_, _, _, _) => true
   }
 }

@@ -12,7 +12,17 @@ pub type Participant {
 
   // A commit only carries an ID, so a prepared amendment is kept until its decision comes.
   pub readonly prepared: Map<Name, Frozen<Amendment>> = Map(),
+
+  // Every amendment that it has ever said yes to, including those that it has aborted since.
+  pub readonly promised: ProofOnly<List<Name>> = proof_only([]),
 }
+  claim every id: Name {
+    match @states.get(id) {
+      some(:prepared | :active) => @promised.has(id)
+      some(:aborted) => true
+      none => not @promised.has(id)
+    }
+  }
   claim every id: Name { @prepared.has(id) == (@states.get(id) == :prepared) }
   // A prepared amendment always holds its flight's lock, and amends the current revision.
   claim every id, amendment in @prepared {
@@ -27,39 +37,66 @@ pub type Participant {
 
 // Whether this participant's state bears out a message that's sent in its name.
 pub spec fn Participant.stands_by(self, message: Message) -> Bool {
-  :reply(sender, id, reply) = message else return false
-  state: ParticipantState? = @states.get(id)
-  sender == @role and match reply {
-    :vote(:yes) | :query => state == :prepared
-    :vote(:no) => state == :aborted
-    :ack => state == :active or state == :aborted
+  match message {
+    :request(_, _) => false
+    :reply(sender, id, reply) => sender == @role and match reply {
+      :vote(:yes) | :query => @states.get(id) == :prepared
+      :vote(:no) => @states.get(id) == :aborted
+      :ack => @states.get(id) == :active or @states.get(id) == :aborted
+    }
+    :remark(sender, _, id, remark) => sender == @role and match remark {
+      :ask | :unsure => @states.get(id) == :prepared
+      :decision(:commit) => @states.get(id) == :active
+      :decision(:abort) => @states.get(id) == :aborted
+    }
   }
 }
 
-// The only amendment that a request ever changes is a prepared one whose decision has come.
-pub spec fn keeps_states(before: Participant, after: Participant, request: Request) -> Bool {
+// Whether it has aborted the amendment without ever saying yes, so that it never will.
+pub spec fn Participant.has_vetoed(self, id: Name) -> Bool {
+  @states.get(id) == :aborted and not @promised.has(id)
+}
+
+// The only amendment that a message ever changes is a prepared one whose decision has come. `about`
+// is the amendment that the message names, and `told` is the decision that it carries, if any.
+pub spec fn keeps_states(
+  before: Participant,
+  after: Participant,
+  about: Name,
+  told: Decision?,
+) -> Bool {
   every id, state in before.states {
     (after.states.get(id) == state and after.prepared.get(id) == before.prepared.get(id))
-      or (state == :prepared and request is :decision(decided, _) and decided == id)
+      or (state == :prepared and told is not none and about == id)
   }
 }
 
 // Only the commit of the amendment that holds a flight's lock changes its revision or its route.
 // They become that amendment's. Caps never change.
-pub spec fn keeps_flights(before: Participant, after: Participant, request: Request) -> Bool {
+pub spec fn keeps_flights(
+  before: Participant,
+  after: Participant,
+  about: Name,
+  told: Decision?,
+) -> Bool {
   (every name, _ in after.flights { before.flights.has(name) })
     and every name, was in before.flights {
       after.flights.get(name) is some(now)
         and now.fuel_cap == was.fuel_cap
         and now.duty_cap == was.duty_cap
-        and if request is :decision(id, :commit) and was.lock == id {
-          before.prepared.get(id) is some(amendment)
+        and if told == :commit and was.lock == about {
+          before.prepared.get(about) is some(amendment)
             and now.revision == amendment.base + 1
             and now.route == amendment.route
         } else {
           now.revision == was.revision and now.route == was.route
         }
     }
+}
+
+// A promise is never forgotten, and is only made for an amendment that had no state.
+pub spec fn keeps_promises(before: Participant, after: Participant) -> Bool {
+  every id, _ in before.states { after.promised.has(id) == before.promised.has(id) }
 }
 
 pub fn Participant.new(role: Role) -> Participant { Participant { role } }
@@ -72,8 +109,12 @@ pub fn Participant.add_flight(edit self, name: Name, flight: NewFlight) {
 
 // Returns no effects if the request is ignored.
 pub fn Participant.receive(edit self, request: Request) -> List<Effect> {
-  claim keeps_states(old self, self, request)
-  claim keeps_flights(old self, self, request)
+  claim keeps_states(old self, self, request.id(), request.told_decision())
+  claim keeps_flights(old self, self, request.id(), request.told_decision())
+  claim keeps_promises(old self, self)
+  claim if not (old @states).has(request.id()) and @states.get(request.id()) == :aborted {
+    @has_vetoed(request.id())
+  }
 
   // It only learns of the amendment that the request names.
   claim every id, _ in @states { (old @states).has(id) or id == request.id() }
@@ -120,6 +161,43 @@ pub fn Participant.receive(edit self, request: Request) -> List<Effect> {
 
 // Takes a peer's remark. Returns no effects if it's ignored.
 pub fn Participant.hear(edit self, sender: Role, id: Name, remark: Remark) -> List<Effect> {
+  claim keeps_states(old self, self, id, remark.told_decision())
+  claim keeps_flights(old self, self, id, remark.told_decision())
+
+  // It only learns of the amendment that the remark names, and promises nothing.
+  claim every other, _ in @states { (old @states).has(other) or other == id }
+  claim every other, amendment in @prepared { (old @prepared).get(other) == amendment }
+  claim @promised == old @promised
+
+  // A peer's decision has the effect that P3 gives it, and an ask aborts what has no state.
+  spec before = (old @states).get(id)
+  claim @states.get(id) == match remark {
+    :decision(decision) => rules.state_after(before, decision)
+    :ask => if before is none { :aborted } else { before }
+    :unsure => before
+  }
+
+  // All that it says is true of the state that the remark has left, and none of it is an ack.
+  claim every effect in result {
+    if effect is :sent(message) { @stands_by(message) and message is not :reply(_, _, :ack) }
+  }
+
+  // An ask is answered, and a decision that's news goes on to the third participant.
+  claim if remark == :ask {
+    result.last() is some(:sent(:remark(_, receiver, about, answer)))
+      and receiver == sender
+      and about == id
+      and answer != :ask
+  }
+
+  claim if remark is :decision(_) and @states.get(id) != before {
+    result.last() is some(:sent(:remark(_, third, about, passed)))
+      and third != @role
+      and third != sender
+      and about == id
+      and passed == remark
+  }
+
   match remark {
     :ask => @answer(sender, id)
     :decision(decision) => @follow_peer(sender, id, decision)
@@ -136,7 +214,10 @@ pub fn Participant.tick(self) -> List<Effect> {
 
 // Asks both peers about each prepared amendment (R11).
 pub fn Participant.consult(self) -> List<Effect> {
-  @prepared.keys().sorted().flat_map(id => @peers().map(peer => @tell(peer, id, :ask)))
+  claim every effect in result { effect is :sent(message) and @stands_by(message) }
+
+  peers = Role.all.filter(role => role != @role)
+  @prepared.keys().sorted().flat_map(id => peers.map(peer => @tell(peer, id, :ask)))
 }
 
 // R4.
@@ -159,6 +240,7 @@ fn Participant.vote_on(edit self, amendment: Frozen<Amendment>) -> List<Effect> 
   flight.lock = id
   @states[id] = :prepared
   @prepared[id] = amendment
+  @promised = proof_only(@promised + [id])
   [@changed(id, :prepared), @send(id, :vote(:yes))]
 }
 
@@ -196,8 +278,9 @@ fn Participant.follow_peer(edit self, sender: Role, id: Name, decision: Decision
 
   @settle(id, after)
   change: Change = if after == :active { :active } else { :aborted(:peer) }
-  third = @peers().filter(peer => peer != sender)
-  [@changed(id, change)] + third.map(peer => @tell(peer, id, :decision(decision)))
+  third = Role.all.first_where(role => role != @role and role != sender)
+    else panic("there are three participants")
+  [@changed(id, change), @tell(third, id, :decision(decision))]
 }
 
 // Votes no on an amendment that has no state, so that it can never get this participant's yes.
@@ -210,7 +293,7 @@ fn Participant.refuse(edit self, id: Name, reason: Reason) -> List<Effect> {
 
 // Records an outcome. A prepared amendment frees its lock, and amends its flight if it's active.
 fn Participant.settle(edit self, id: Name, outcome: ParticipantState) {
-  proved require outcome != :prepared
+  proved require outcome == :aborted or (outcome == :active and @prepared.has(id))
 
   @states[id] = outcome
   if @prepared.swap_remove(id) is some(amendment) {
@@ -222,8 +305,6 @@ fn Participant.settle(edit self, id: Name, outcome: ParticipantState) {
     }
   }
 }
-
-fn Participant.peers(self) -> List<Role> { Role.all.filter(role => role != @role) }
 
 fn Participant.changed(self, id: Name, change: Change) -> Effect {
   :changed(:participant(@role), id, change)

@@ -99,6 +99,14 @@ pub spec fn Request.id(self) -> Name {
   }
 }
 
+pub spec fn Request.told_decision(self) -> Decision? {
+  if self is :decision(_, decision) { decision } else { none }
+}
+
+pub spec fn Remark.told_decision(self) -> Decision? {
+  if self is :decision(decision) { decision } else { none }
+}
+
 pub fn Message.sender(self) -> Node {
   match self {
     :request(_, _) => :coord
