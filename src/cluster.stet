@@ -259,8 +259,8 @@ fn Cluster.deliver(edit self, number: MessageNumber) -> List<Text> {
   if effects.is_empty() { ["ignored {number}"] } else { @carry_out(effects) }
 }
 
-// This is a function so that it can have claims. Without `inline`, a run takes 4% more
-// instructions.
+// This and pass_remark are functions so that they can have claims. Unless both are `inline`, every
+// message is copied as it's delivered, and a run takes up to 7% more instructions.
 inline fn Cluster.pass_request(edit self, role: Role, request: Request) -> List<Effect> {
   proved require @coord.stands_by(:request(role, request))
   claim stays_prepared(old @participants, @participants, :request(role, request))
@@ -283,7 +283,7 @@ inline fn Cluster.pass_request(edit self, role: Role, request: Request) -> List<
   effects
 }
 
-fn Cluster.pass_remark(
+inline fn Cluster.pass_remark(
   edit self,
   sender: Role,
   role: Role,
@@ -299,6 +299,16 @@ fn Cluster.pass_remark(
   spec before = @participants[Int(role)]
   effects = @participants[Int(role)].hear(sender, id, remark)
   spec after = @participants[Int(role)]
+
+  // An abort here is an earlier one, or follows a peer's, or is a veto that the ask drew.
+  prove if after.states.get(id) == :aborted { is_doomed(id, @coord, @participants) }
+
+  // What's still prepared has its lock, by Participant's own claims.
+  prove every held, amendment in before.prepared {
+    (after.prepared.get(held) == amendment and after.flights.get(amendment.flight)?.lock == held)
+      or (remark is :decision(_) and held == id)
+  }
+
   prove has_applied_active(after, @coord)
   prove every other in old @participants {
     every name: Name {
