@@ -60,7 +60,7 @@ For a participant (src/participant.stet):
 - A prepared amendment holds its flight's lock, and every lock belongs to a prepared amendment.
 - It answers a prepare with `yes` if it's then prepared, and with `no` if it's aborted, and acks each of the coordinator's decisions that it follows.
 - It answers an `ask` with `commit` if it's then active, `abort` if it's aborted and `unsure` if it's prepared. If a peer's decision changes its state, it passes that on to the third participant. It never acks a peer's message.
-- It never sends a message that its state doesn't bear out.
+- It never sends a message that its state doesn't bear out, and its tick sends only queries.
 
 For the coordinator (src/coordinator.stet):
 - It commits only after a `yes` from each of the three. It adds a participant's first vote on an open amendment to the votes that it holds, and then decides by P2.

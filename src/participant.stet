@@ -207,6 +207,7 @@ pub fn Participant.hear(edit self, sender: Role, id: Name, remark: Remark) -> Li
 
 // Asks the coordinator about each prepared amendment (R9).
 pub fn Participant.tick(self) -> List<Effect> {
+  claim every effect in result { effect is :sent(:reply(_, _, :query)) }
   claim every effect in result { effect is :sent(message) and @stands_by(message) }
 
   @prepared.keys().sorted().map(id => @send(id, :query))
