@@ -71,8 +71,8 @@ pub spec fn keeps_states(
   }
 }
 
-// Only the commit of the amendment that holds a flight's lock changes its revision or its route.
-// They become that amendment's. Caps never change.
+// Only the commit of the amendment that holds a flight's lock changes its revision, its route or
+// what that needs. They become that amendment's. No message changes a cap.
 pub spec fn keeps_flights(
   before: Participant,
   after: Participant,
@@ -88,8 +88,10 @@ pub spec fn keeps_flights(
           before.prepared.get(about) is some(amendment)
             and now.revision == amendment.base + 1
             and now.route == amendment.route
+            and now.fuel == amendment.fuel
+            and now.minutes == amendment.minutes
         } else {
-          now.revision == was.revision and now.route == was.route
+          now == Flight { ..was, lock: now.lock }
         }
     }
 }
@@ -303,6 +305,8 @@ fn Participant.settle(edit self, id: Name, outcome: ParticipantState) {
     if outcome == :active {
       flight.revision = amendment.base + 1
       flight.route = amendment.route
+      flight.fuel = amendment.fuel
+      flight.minutes = amendment.minutes
     }
   }
 }

@@ -1,4 +1,5 @@
 const filed = Flight { route: "AA-BB", fuel_cap: 100, duty_cap: 60 }
+const amended = Flight { ..filed, revision: 2, route: "AA-CC", fuel: 100, minutes: 60 }
 
 fn fuel_planner() -> Participant {
   var planner = Participant(:fuel)
@@ -39,7 +40,7 @@ test "a commit amends the flight once, and nothing undoes it" {
   expect planner.receive(:decision("A1", :commit)) == [replied("A1", :ack)]
   expect planner.receive(:decision("A1", :abort)).is_empty()
   expect planner.receive(prepare("A1")).is_empty()
-  expect planner.flights["BA1"] == Flight { ..filed, revision: 2, route: "AA-CC" }
+  expect planner.flights["BA1"] == amended
 }
 
 test "an abort frees its own lock, and no other" {
@@ -102,7 +103,7 @@ test "a peer's commit amends the flight, and goes on to the third participant on
   expect planner.hear(sender, "A1", :decision(:commit))
     == [became("A1", :active), told(third, "A1", :decision(:commit))]
   expect planner.hear(sender, "A1", :decision(each(Decision.all))).is_empty()
-  expect planner.flights["BA1"] == Flight { ..filed, revision: 2, route: "AA-CC" }
+  expect planner.flights["BA1"] == amended
   expect planner.receive(:decision("A1", :commit)) == [replied("A1", :ack)]
 }
 

@@ -27,13 +27,19 @@ pub data Amendment {
 pub data Flight {
   revision: Revision = 1,
   route: Route,
+
+  // What the route needs, as its amendment gave them. Nobody gives them for the first route.
+  fuel: Amount = 0,
+  minutes: Amount = 0,
+
   lock: Name? = none,
   fuel_cap: Amount,
   duty_cap: Amount,
 }
 
 // A flight as it's set up.
-pub type NewFlight = Flight where it.revision == 1 and it.lock is none
+pub type NewFlight = Flight
+  where it.revision == 1 and it.fuel == 0 and it.minutes == 0 and it.lock is none
 
 pub type Vote = yes | no
 pub type Decision = commit | abort
