@@ -9,7 +9,7 @@ import ./network { Network }
 import ./output
 import ./participant { Participant }
 import ./protocol {
-  Amendment, Effect, Flight, Message, Name, NewFlight, Node, Remark, Request, Role,
+  Amendment, Caps, Effect, Flight, Message, Name, NewFlight, Node, Remark, Request, Role,
 }
 
 pub type Cluster {
@@ -146,7 +146,7 @@ spec fn flights_as_set_up(before: [Participant; 3], after: [Participant; 3], eve
 }
 
 // An event is refused before it has changed anything.
-type Refusal = exists | down | up | conflict | unknown | missing
+type Refusal = exists | down | up | conflict | unknown | missing | unflyable
 
 pub fn Cluster.new() -> Cluster {
   Cluster {
@@ -197,6 +197,7 @@ fn Cluster.attempt(edit self, event: Event) -> List<Text> {
     }
     :show(node) => @show(node)
     :consult(role) => @consult(role)
+    :caps(name, caps) => [@set_caps(name, caps)]
   }
 }
 
@@ -223,6 +224,40 @@ fn Cluster.add_flight(edit self, name: Name, flight: NewFlight) -> Text {
   }
 
   "flight {name} {flight.revision}"
+}
+
+// R15.
+fn Cluster.set_caps(edit self, name: Name, caps: Caps) -> Text {
+  if not @has_flight(name) { fail Refusal.unknown }
+  if @participants.any(node => @needs_more(node, name, caps)) { fail Refusal.unflyable }
+
+  for edit node in @participants { node.set_caps(name, caps) }
+
+  "caps {name} {caps.fuel} {caps.duty}"
+}
+
+// R16. Whether these caps are too low for the route that this participant flies, or for one that it
+// has passed. It can't take back a yes, and nobody else checks its cap.
+fn Cluster.needs_more(self, node: Participant, name: Name, caps: Caps) -> Bool {
+  flight = node.flights[name]
+  if flight.fuel > caps.fuel or flight.minutes > caps.duty { return true }
+
+  id = flight.lock else return false
+  is_over = match node.role {
+    :dispatch => false
+    :fuel => node.prepared[id].fuel > caps.fuel
+    :crew => node.prepared[id].minutes > caps.duty
+  }
+
+  is_over and not @is_lost(id)
+}
+
+// Whether the amendment is aborted somewhere, or will be when the coordinator restarts.
+fn Cluster.is_lost(self, id: Name) -> Bool {
+  match @coord.records[id].decision {
+    some(decision) => decision == :abort
+    none => @network.is_down(:coord) or @participants.any(node => node.states.get(id) == :aborted)
+  }
 }
 
 // R2.

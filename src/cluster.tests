@@ -56,3 +56,85 @@ test "a blocked message stays until it's dropped" {
   expect cluster.run("drop 2") == ["dropped 2"]
   expect cluster.run(each("drop 2", "deliver 2", "drop 5", "deliver 5")) == ["refused missing"]
 }
+
+fn Cluster.deliver_all(edit self, numbers: [Int]) {
+  for number in numbers { _ = @run("deliver {number}") }
+}
+
+fn Cluster.expect_caps_set(edit self, caps: Str) {
+  expect @run("caps BA1 {caps}") == ["caps BA1 {caps}"]
+}
+
+fn Cluster.expect_caps_refused(edit self, caps: Str) {
+  before = @participants.map(node => node.flights)
+  expect @run("caps BA1 {caps}") == ["refused unflyable"]
+  expect @participants.map(node => node.flights) == before
+}
+
+test "caps can go down to what an agreed route needs, and no further" {
+  // From when all three are prepared, through the commit, until all three are active.
+  var cluster = with_proposal()
+  for number in 1..=each(3..=9) { _ = cluster.run("deliver {number}") }
+  for caps in ["89 50", "90 49", "89 1000", "1000 49", "0 0"] { cluster.expect_caps_refused(caps) }
+  cluster.expect_caps_set("90 50")
+}
+
+test "a yes only holds up the cap that its voter checks" {
+  var cluster = with_proposal()
+  cluster.deliver_all([1])
+  cluster.expect_caps_set("0 0")
+  cluster.expect_caps_set("100 60")
+
+  (prepare, checked, unchecked) = each((2, "89 60", "90 0"), (3, "100 49", "0 50"))
+  cluster.deliver_all([prepare])
+  cluster.expect_caps_refused(checked)
+  cluster.expect_caps_set(unchecked)
+}
+
+test "a yes holds up the caps while its voter is down or cut off, but not another flight's" {
+  var cluster = with_proposal()
+  cluster.deliver_all([2])
+  _ = cluster.run(each("crash fuel", "split fuel", "split coord"))
+  cluster.expect_caps_refused("89 60")
+
+  _ = cluster.run("flight BA2 AA-BB 100 60")
+  expect cluster.run("caps BA2 0 0") == ["caps BA2 0 0"]
+}
+
+test "a commit holds up the caps while the coordinator is down" {
+  var cluster = with_proposal()
+  cluster.deliver_all([1, 2, 3, 4, 5, 6])
+  _ = cluster.run("crash coord")
+  cluster.expect_caps_refused(each("89 50", "90 49"))
+}
+
+test "a lost amendment doesn't hold up the caps, even where it's still prepared" {
+  var cluster = with_proposal()
+  cluster.deliver_all([2, 3])
+  loss = each(
+    "tick coord\ntick coord\ntick coord",
+    "crash coord",
+    "crash coord\nrestart coord",
+    "consult fuel\ndeliver 6",
+  )
+  for line in loss.lines() { _ = cluster.run(line) }
+  cluster.expect_caps_set("0 0")
+  expect cluster.run("show fuel")
+    == ["node fuel up", "flight BA1 1 AA-BB A1", "amendment A1 prepared"]
+}
+
+test "a route holds up the caps until the last participant has left it" {
+  var cluster = with_proposal()
+  for number in 1..=9 { _ = cluster.run("deliver {number}") }
+  _ = cluster.run("propose A2 BA1 2 AA-DD 70 40")
+  for number in 13..=18 { _ = cluster.run("deliver {number}") }
+
+  // Messages 19 to 21 are A2's commits.
+  last = each(19, 20, 21)
+  cluster.deliver_all([19, 20, 21].filter(number => number != last))
+  for caps in ["89 50", "90 49"] { cluster.expect_caps_refused(caps) }
+
+  cluster.deliver_all([last])
+  cluster.expect_caps_set("70 40")
+  for caps in ["69 40", "70 39"] { cluster.expect_caps_refused(caps) }
+}

@@ -1,5 +1,5 @@
 // The driver's events, and how each is read from a line of input.
-import ./protocol { Amendment, Amount, Base, Flight, Name, NewFlight, Node, Role, Route }
+import ./protocol { Amendment, Amount, Base, Caps, Flight, Name, NewFlight, Node, Role, Route }
 
 pub type MessageNumber = Int where 1 <= it <= 999_999_999
 
@@ -15,6 +15,7 @@ pub type Event =
   | heal
   | show(Node)
   | consult(Role)
+  | caps(Name, Caps)
 
 pub type BadLine = missing | malformed
 
@@ -31,6 +32,7 @@ table Word | min_fields: Int | max_fields: Int {
   heal     | 0               | 0
   show     | 1               | 1
   consult  | 1               | 1
+  caps     | 3               | 3
 }
 
 // Takes a line without its LF. Returns none if it's blank.
@@ -73,6 +75,10 @@ fn parse_fields(word: Word, fields: [Str]) -> Event? {
     :heal => :heal
     :show => :show(try Node.from_name(fields[0]))
     :consult => :consult(try Role.from_name(fields[0]))
+    :caps => :caps(try Name.of(fields[0]), Caps {
+      fuel: try Amount.of(try parse_number(fields[1])),
+      duty: try Amount.of(try parse_number(fields[2])),
+    })
   }
 }
 

@@ -9,6 +9,7 @@ test parse {
   "restart fuel"          => :restart(:participant(:fuel))
   "show crew"             => :show(:participant(:crew))
   "consult fuel"          => :consult(:fuel)
+  "caps b 0 1000000"      => :caps("b", Caps { fuel: 0, duty: 1_000_000 })
   "split crew coord fuel" => :split([:participant(:crew), :coord, :participant(:fuel)])
 }
 
@@ -42,6 +43,7 @@ test "too few fields are missing, even if those that are there are bad" {
     "split",
     "show",
     "consult",
+    "caps ! 01",
   )
   expect parse(line) fails :missing
 }
@@ -60,6 +62,7 @@ test "an unknown word or node, a surplus field and a repeated node are malformed
     "heal now",
     "deliver 1 2",
     "flight F R 1 1 1",
+    "caps F 1 1 1",
     "propose A F 1 R 1 1 1",
     "split fuel crew fuel",
     "split coord dispatch fuel crew",
@@ -83,6 +86,10 @@ test "a number is plain digits within its range" {
     "flight F R -0 1",
     "flight F R 1000001 1",
     "flight F R 1 1000001",
+    "caps F 01 1",
+    "caps F 1 +1",
+    "caps F 1000001 1",
+    "caps F 1 1000001",
     "propose A F 0 R 1 1",
     "propose A F 1000000 R 1 1",
     "propose A F 1 R 1000001 1",
@@ -95,6 +102,7 @@ test "a name or a route that's too long, or has another character, is malformed"
   name = each("A-1", "A".repeat(17))
   route = each("A_B", "A".repeat(201))
   expect parse("flight {name} R 1 1") fails :malformed
+  expect parse("caps {name} 1 1") fails :malformed
   expect parse("flight F {route} 1 1") fails :malformed
   expect parse("propose {name} F 1 R 1 1") fails :malformed
   expect parse("propose A {name} 1 R 1 1") fails :malformed

@@ -1,7 +1,7 @@
 // Dispatch, fuel planning or crew briefing. All of a participant's state survives a crash.
 import ./protocol {
-  Amendment, Decision, Effect, Flight, Message, Name, NewFlight, ParticipantState, Reply, Request,
-  Role, Change, Reason, Remark,
+  Amendment, Caps, Decision, Effect, Flight, Message, Name, NewFlight, ParticipantState, Reply,
+  Request, Role, Change, Reason, Remark,
 }
 import ./rules
 
@@ -107,6 +107,12 @@ pub fn Participant.add_flight(edit self, name: Name, flight: NewFlight) {
   require not @flights.has(name)
 
   @flights[name] = flight
+}
+
+pub fn Participant.set_caps(edit self, name: Name, caps: Caps) {
+  edit flight = @flights.get(name) else panic("a flight that gets new caps has been set up")
+  flight.fuel_cap = caps.fuel
+  flight.duty_cap = caps.duty
 }
 
 // Returns no effects if the request is ignored.

@@ -41,6 +41,8 @@ pub data Flight {
 pub type NewFlight = Flight
   where it.revision == 1 and it.fuel == 0 and it.minutes == 0 and it.lock is none
 
+pub data Caps { fuel: Amount, duty: Amount }
+
 pub type Vote = yes | no
 pub type Decision = commit | abort
 pub type ParticipantState = prepared | active | aborted
