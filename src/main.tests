@@ -667,6 +667,248 @@ test "a consult needs a participant" with scenarios {
   })
 }
 
+test "an amendment that was voted down stays aborted, and passes under a new ID once the caps are up"
+    with scenarios {
+  expect_transcript("""
+    > flight BA1 AA-BB 100 60
+    flight BA1 1
+    > propose A1 BA1 1 AA-CC 120 60
+    state coord A1 open
+    sent 1 coord dispatch prepare A1
+    sent 2 coord fuel prepare A1
+    sent 3 coord crew prepare A1
+    > deliver 2
+    state fuel A1 aborted fuel
+    sent 4 fuel coord no A1
+    > deliver 4
+    vote A1 fuel no
+    state coord A1 aborted vote
+    sent 5 coord dispatch abort A1
+    sent 6 coord fuel abort A1
+    sent 7 coord crew abort A1
+    > caps BA1 120 60
+    caps BA1 120 60
+    > deliver 2
+    sent 8 fuel coord no A1
+    > propose A1 BA1 1 AA-CC 120 60
+    already A1 aborted
+    > propose A2 BA1 1 AA-CC 120 60
+    state coord A2 open
+    sent 9 coord dispatch prepare A2
+    sent 10 coord fuel prepare A2
+    sent 11 coord crew prepare A2
+    > deliver 9
+    state dispatch A2 prepared
+    sent 12 dispatch coord yes A2
+    > deliver 10
+    state fuel A2 prepared
+    sent 13 fuel coord yes A2
+    > deliver 11
+    state crew A2 prepared
+    sent 14 crew coord yes A2
+    > deliver 12
+    vote A2 dispatch yes
+    > deliver 13
+    vote A2 fuel yes
+    > deliver 14
+    vote A2 crew yes
+    state coord A2 committed
+    sent 15 coord dispatch commit A2
+    sent 16 coord fuel commit A2
+    sent 17 coord crew commit A2
+    > deliver 15
+    state dispatch A2 active
+    sent 18 dispatch coord ack A2
+    > deliver 16
+    state fuel A2 active
+    sent 19 fuel coord ack A2
+    > deliver 17
+    state crew A2 active
+    sent 20 crew coord ack A2
+    > show fuel
+    node fuel up
+    flight BA1 2 AA-CC -
+    amendment A1 aborted
+    amendment A2 active
+    """)
+}
+
+test "a vote goes by caps that went down after the proposal" with scenarios {
+  expect_transcript("""
+    > flight BA1 AA-BB 100 60
+    flight BA1 1
+    > propose A1 BA1 1 AA-CC 100 60
+    state coord A1 open
+    sent 1 coord dispatch prepare A1
+    sent 2 coord fuel prepare A1
+    sent 3 coord crew prepare A1
+    > caps BA1 99 59
+    caps BA1 99 59
+    > deliver 2
+    state fuel A1 aborted fuel
+    sent 4 fuel coord no A1
+    > deliver 3
+    state crew A1 aborted duty
+    sent 5 crew coord no A1
+    > show crew
+    node crew up
+    flight BA1 1 AA-BB -
+    amendment A1 aborted
+    """)
+}
+
+test "new caps reach nodes that are down or split off, survive a crash, and are for one flight"
+    with scenarios {
+  expect_transcript("""
+    > flight BA1 AA-BB 100 60
+    flight BA1 1
+    > flight BA2 AA-BB 100 60
+    flight BA2 1
+    > propose A1 BA1 1 AA-CC 150 90
+    state coord A1 open
+    sent 1 coord dispatch prepare A1
+    sent 2 coord fuel prepare A1
+    sent 3 coord crew prepare A1
+    > propose B1 BA2 1 AA-CC 150 90
+    state coord B1 open
+    sent 4 coord dispatch prepare B1
+    sent 5 coord fuel prepare B1
+    sent 6 coord crew prepare B1
+    > crash coord
+    crashed coord
+    > crash fuel
+    crashed fuel
+    > split crew
+    split
+    > caps BA1 150 90
+    caps BA1 150 90
+    > heal
+    healed
+    > restart fuel
+    restarted fuel
+    > deliver 2
+    state fuel A1 prepared
+    sent 7 fuel coord yes A1
+    > deliver 3
+    state crew A1 prepared
+    sent 8 crew coord yes A1
+    > deliver 5
+    state fuel B1 aborted fuel
+    sent 9 fuel coord no B1
+    > deliver 6
+    state crew B1 aborted duty
+    sent 10 crew coord no B1
+    """)
+}
+
+test "new caps change no revision, route, lock or state" with scenarios {
+  expect_transcript("""
+    > flight BA1 AA-BB 100 60
+    flight BA1 1
+    > propose A1 BA1 1 AA-CC 80 50
+    state coord A1 open
+    sent 1 coord dispatch prepare A1
+    sent 2 coord fuel prepare A1
+    sent 3 coord crew prepare A1
+    > deliver 1
+    state dispatch A1 prepared
+    sent 4 dispatch coord yes A1
+    > deliver 2
+    state fuel A1 prepared
+    sent 5 fuel coord yes A1
+    > deliver 3
+    state crew A1 prepared
+    sent 6 crew coord yes A1
+    > caps BA1 110 70
+    caps BA1 110 70
+    > show fuel
+    node fuel up
+    flight BA1 1 AA-BB A1
+    amendment A1 prepared
+    > deliver 4
+    vote A1 dispatch yes
+    > deliver 5
+    vote A1 fuel yes
+    > deliver 6
+    vote A1 crew yes
+    state coord A1 committed
+    sent 7 coord dispatch commit A1
+    sent 8 coord fuel commit A1
+    sent 9 coord crew commit A1
+    > deliver 7
+    state dispatch A1 active
+    sent 10 dispatch coord ack A1
+    > deliver 8
+    state fuel A1 active
+    sent 11 fuel coord ack A1
+    > deliver 9
+    state crew A1 active
+    sent 12 crew coord ack A1
+    > caps BA1 130 70
+    caps BA1 130 70
+    > show crew
+    node crew up
+    flight BA1 2 AA-CC -
+    amendment A1 active
+    > propose A2 BA1 2 AA-DD 130 71
+    state coord A2 open
+    sent 13 coord dispatch prepare A2
+    sent 14 coord fuel prepare A2
+    sent 15 coord crew prepare A2
+    > deliver 14
+    state fuel A2 prepared
+    sent 16 fuel coord yes A2
+    > deliver 15
+    state crew A2 aborted duty
+    sent 17 crew coord no A2
+    """)
+}
+
+test "caps need a flight that's set up, and may stay or go to either limit" with scenarios {
+  expect_transcript("""
+    > caps BA1 100 60
+    refused unknown
+    > flight BA1 AA-BB 100 60
+    flight BA1 1
+    > caps ba1 5 5
+    refused unknown
+    > caps BA1 100 60
+    caps BA1 100 60
+    >   caps   BA1 1000000  1000000\u{20}
+    caps BA1 1000000 1000000
+    > caps BA1 0 1000000
+    caps BA1 0 1000000
+    > flight BA1 AA-BB 7 7
+    refused exists
+    > propose A1 BA1 1 AA-CC 1 1000000
+    state coord A1 open
+    sent 1 coord dispatch prepare A1
+    sent 2 coord fuel prepare A1
+    sent 3 coord crew prepare A1
+    > deliver 2
+    state fuel A1 aborted fuel
+    sent 4 fuel coord no A1
+    > deliver 3
+    state crew A1 prepared
+    sent 5 crew coord yes A1
+    """)
+}
+
+test "the fields of caps are checked as a flight's are" with scenarios {
+  expect_run("flight BA1 AA-BB 100 60\n\ncaps BA1 120\nshow fuel\n", CommandResult {
+    exit_code: 2,
+    stdout: "flight BA1 1\n",
+    stderr: "line 3: missing\n",
+  })
+
+  input = "flight BA1 AA-BB 100 60\ncaps BA1 120 60\ncaps BA9 120 1000001\nshow fuel\n"
+  expect_run(input, CommandResult {
+    exit_code: 2,
+    stdout: "flight BA1 1\ncaps BA1 120 60\n",
+    stderr: "line 3: malformed\n",
+  })
+}
+
 test "empty input prints nothing" with scenarios { expect_run("", CommandResult {}) }
 
 test "a malformed line ends the run, and keeps earlier output" with scenarios {
