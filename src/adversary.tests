@@ -1,6 +1,6 @@
 // Makes up input for a run: competing amendments, and a network that reorders, repeats and loses
-// messages between crashes, splits and consults. It watches the answers, so that runs get as far as
-// commits.
+// messages between crashes, splits, consults and changes of caps. It watches the answers, so that
+// runs get as far as commits.
 import random
 
 const nodes: List<Text> = ["coord", "dispatch", "fuel", "crew"]
@@ -19,9 +19,10 @@ pub type Adversary {
   rng: random.Rng,
   calm_percent: Int,     // How many steps just move the protocol on. It varies from run to run.
   consult_percent: Int,  // A third of the runs have no consults.
+  caps_percent: Int,     // A third have no changes of caps.
   sent_count: Int = 0,
   undelivered: List<Int> = [],
-  caps: Map<Text, Caps> = Map(),  // Those that each flight was first set up with.
+  caps: Map<Text, Caps> = Map(),  // Those that each flight has now.
   proposals: List<Proposal> = [],
   committed: List<Text> = [],
 }
@@ -30,8 +31,11 @@ pub fn Adversary.new(seed: u32) -> Adversary {
   var rng = random.new(seed)
   calm_percent = 30 + rng.below(60)
   consult_percent = 5 * rng.below(3)
-  Adversary { rng, calm_percent, consult_percent }
+  caps_percent = 5 * rng.below(3)
+  Adversary { rng, calm_percent, consult_percent, caps_percent }
 }
+
+fn amount(field: Str) -> Int { field.to_int() else panic("a cap is a number") }
 
 pub fn Adversary.observe(edit self, answers: [Text]) {
   for answer in answers {
@@ -41,6 +45,10 @@ pub fn Adversary.observe(edit self, answers: [Text]) {
         @undelivered.push(@sent_count)
       }
       ["state", "coord", id, "committed"] => @committed.push(id)
+      ["caps", flight, fuel, duty] => @caps[flight] = Caps {
+        fuel: amount(fuel),
+        duty: amount(duty),
+      }
       else => {}
     }
   }
@@ -48,6 +56,7 @@ pub fn Adversary.observe(edit self, answers: [Text]) {
 
 pub fn Adversary.next_line(edit self) -> Text {
   if @rng.below(100) < @consult_percent { return "consult {@one_of(nodes[1..])}" }
+  if @rng.below(100) < @caps_percent { return @new_caps() }
   if @rng.below(100) >= @calm_percent { return @disturbance() }
   if @undelivered.is_empty() { return @new_proposal() }
   "deliver {@undelivered.swap_remove(@rng.below(@undelivered.size))}"
@@ -92,6 +101,19 @@ fn Adversary.new_flight(edit self) -> Text {
   caps = Caps { fuel: @any_cap(), duty: @any_cap() }
   if not @caps.has(flight) { @caps[flight] = caps }
   "flight {flight} {@any_route()} {caps.fuel} {caps.duty}"
+}
+
+// Each cap is often just at or just under what one of the latest proposals needs.
+fn Adversary.new_caps(edit self) -> Text {
+  recent = copy @proposals.last_items(4)
+  if recent.is_empty() { return "caps {@one_of(flights)} {@any_cap()} {@any_cap()}" }
+
+  proposal = recent[@rng.below(recent.size)]
+  "caps {proposal.flight} {@cap_near(proposal.fuel)} {@cap_near(proposal.minutes)}"
+}
+
+fn Adversary.cap_near(edit self, need: Int) -> Int {
+  if @rng.below(2) == 0 { @any_cap() } else { max(need - @rng.below(2), 0) }
 }
 
 // An ID begins with its flight's name, which is how that flight's commits are counted.

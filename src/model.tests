@@ -33,6 +33,7 @@ pub fn Model.answer(edit self, line: Str) -> List<Text> {
   match words {
     ["flight", name, route, fuel, duty] =>
       @flight(name, Plan { revision: 1, route, fuel_cap: number(fuel), duty_cap: number(duty) })
+    ["caps", name, fuel, duty] => @caps(name, number(fuel), number(duty))
     ["propose", id, flight, base, route, fuel, minutes] => @propose(id, Proposal {
       flight,
       base: number(base),
@@ -96,6 +97,37 @@ fn Model.flight(edit self, name: Text, plan: Plan) {
   if @plans.has(("crew", name)) { return @say("refused exists") }
   for node in participants { @plans[(node, name)] = plan }
   @say("flight {name} 1")
+}
+
+fn Model.caps(edit self, name: Text, fuel_cap: Int, duty_cap: Int) {
+  if not @plans.has(("crew", name)) { return @say("refused unknown") }
+  for id, proposal in @proposals {
+    if proposal.flight != name { continue }
+    if (proposal.fuel > fuel_cap and @is_binding(id, "fuel"))
+        or (proposal.minutes > duty_cap and @is_binding(id, "crew")) {
+      return @say("refused unflyable")
+    }
+  }
+
+  for node in participants {
+    edit plan = @plans[(node, name)]
+    plan.fuel_cap = fuel_cap
+    plan.duty_cap = duty_cap
+  }
+
+  @say("caps {name} {fuel_cap} {duty_cap}")
+}
+
+// Whether the cap that `checker` checks has to cover this amendment.
+fn Model.is_binding(self, id: Text, checker: Text) -> Bool {
+  proposal = @proposals[id]
+  is_flown = participants.any(node => {
+    @state(node, id) == "active" and @plans[(node, proposal.flight)].revision == proposal.base + 1
+  })
+
+  is_lost = (participants + ["coord"]).any(node => @state(node, id) == "aborted")
+    or (@state("coord", id) == "open" and @down.has("coord"))
+  is_flown or (@state(checker, id) == "prepared" and not is_lost)
 }
 
 fn Model.propose(edit self, id: Text, proposal: Proposal) {

@@ -1,18 +1,19 @@
-// P4 to P9 of SPEC.md, which are about the whole cluster. P6 and P9 have no proof, so they rest on
-// these.
+// P4 to P10 of SPEC.md, and its Purpose, which are about the whole cluster. P6 and P9 have no
+// proof, so they rest on these.
 import random
 import ./adversary { Adversary }
 import ./cluster { Cluster }
 import ./events
 import ./model { Model }
 import ./participant { Participant }
-import ./protocol { Name, Reason, Role }
+import ./protocol { Caps, Name, Reason, Role }
 
 // A cluster whose safety and answers are checked after every event.
 type Run {
   nodes: Cluster = Cluster(),
   model: Model = Model(),
-  sent: List<Text> = [],  // Each is "FROM TO KIND ID".
+  sent: List<Text> = [],          // Each is "FROM TO KIND ID".
+  caps: Map<Name, Caps> = Map(),  // Each flight's, from the last event that wasn't refused.
 }
 
 fn Run.step(edit self, line: Str) -> ignorable List<Text> {
@@ -26,11 +27,19 @@ fn Run.step(edit self, line: Str) -> ignorable List<Text> {
 
   arrived = not answers[0].starts_with("refused") and not answers[0].starts_with("blocked")
   delivered: Text? = if event is :deliver(number) and arrived { @sent[number - 1] } else { none }
+  match event {
+    _ if answers[0].starts_with("refused") => {}
+    :flight(name, flight) => @caps[name] = Caps { fuel: flight.fuel_cap, duty: flight.duty_cap }
+    :caps(name, caps) => @caps[name] = caps
+    else => {}
+  }
+
   for at, node in @nodes.participants {
     @expect_agreement(node)
     @expect_still_prepared(before[at], node, delivered)
     @expect_same_routes(node)
     @expect_aborts_stand(before[at], node)
+    @expect_within_caps(node)
   }
 
   answers
@@ -72,6 +81,20 @@ fn Run.expect_aborts_stand(self, before: Participant, after: Participant) {
   expect before.states.all((id, state) => state != :aborted or after.states[id] == :aborted)
   for id, state in after.states {
     expect state != :aborted or @nodes.coord.records[id].decision != :commit
+  }
+}
+
+// P10, and the hazard in SPEC.md's Purpose.
+fn Run.expect_within_caps(self, node: Participant) {
+  for name, flight in node.flights {
+    expect Caps { fuel: flight.fuel_cap, duty: flight.duty_cap } == @caps[name]
+  }
+
+  for id, state in node.states {
+    amendment = @nodes.coord.records[id].amendment
+    if state != :active or node.flights[amendment.flight].revision > amendment.base + 1 { continue }
+    caps = @caps[amendment.flight]
+    expect amendment.fuel <= caps.fuel and amendment.minutes <= caps.duty
   }
 }
 
@@ -165,6 +188,8 @@ test "the random runs reach every outcome, and amend a flight more than once" {
   for answer in ["already", "refused conflict", "blocked", "ignored", "dropped", "waiting"] {
     expect printed.contains(answer)
   }
+
+  expect printed.contains("\ncaps ") and printed.contains("refused unflyable")
 }
 
 // Visits each state that some order of moves can reach, and checks that it can settle. Runs with
