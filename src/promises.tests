@@ -378,3 +378,33 @@ test "with consults, every state of one amendment is safe, and one consult settl
   expect state_count > 400 and tried.size > 4000  // Neither search may stop early.
   expect reasons.has("asked") and reasons.has("peer")
 }
+
+// A is just within the highest of these. Each change is also tried while the coordinator is down.
+fn caps_moves() -> List<Text> {
+  ["100 60", "99 60", "100 59", "99 59"].flat_map(caps => {
+    ["caps F {caps}", "crash coord\ncaps F {caps}\nrestart coord"]
+  })
+}
+
+test "whenever the caps change, one amendment is safe in every state, and can settle" {
+  set_time_limit(120s)
+  var start = Run {}, answered = Set<Text>()
+  start.step("flight F R0 100 60")
+  start.step("propose A F 1 R1 100 60")
+
+  state_count = search(
+    start,
+    run => run.moves() + Role.all.map(role => "consult {role.name}") + caps_moves(),
+    run => "{run.consult_fingerprint()} {run.caps["F"]}",
+    (_, answers) => answered.extend(answers),
+  )
+  expect state_count > 1000  // The search must not stop early.
+  for answer in [
+    "refused unflyable",
+    "state fuel A aborted fuel",
+    "state crew A aborted duty",
+    "state coord A committed",
+  ] {
+    expect answered.has(answer)
+  }
+}
