@@ -8,7 +8,9 @@ pub type Name = Text where 1 <= it.size <= 16 and it.bytes.all(b => is_alphanume
 pub type Route = Text
   where 1 <= it.size <= 200 and it.bytes.all(b => is_alphanumeric(b) or b == '-')
 
-pub type Amount = Int where 0 <= it <= 1_000_000
+// This is 32 bits to keep a Flight small. With an Int, flights take a tenth more memory.
+pub type Amount = u32 where it <= 1_000_000
+
 pub type Base = Int where 1 <= it <= 999_999
 pub type Revision = Int where 1 <= it <= 1_000_000
 
