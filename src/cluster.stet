@@ -7,7 +7,7 @@ import ./invariants {
 }
 import ./network { Network }
 import ./output
-import ./participant { Participant }
+import ./participant { Participant, has_new_caps }
 import ./protocol {
   Amendment, Caps, Effect, Flight, Message, Name, NewFlight, Node, Remark, Request, Role,
 }
@@ -42,14 +42,18 @@ pub type Cluster {
     }
   }
   // The hazard in SPEC.md's Purpose. Past revision 1, everyone flies by the route of an amendment
-  // that was committed, and that is within fuel planning's and crew briefing's caps.
+  // that was committed. That stays within fuel planning's and crew briefing's caps, as they stand
+  // now, until nobody flies by it any more.
   claim every node in @participants {
     every name, flight in node.flights {
-      flight.revision == 1 or any id: Name { is_source(@coord, id, name, flight) }
+      (flight.revision == 1 and flight.fuel == 0 and flight.minutes == 0)
+        or any id: Name { is_source(@coord, id, name, flight) }
     }
   }
   claim every _, record in @coord.records {
-    if record.decision == :commit { is_flyable(record.amendment.value, @participants) }
+    if record.decision == :commit and not is_replaced(record.amendment.value, @participants) {
+      is_flyable(record.amendment.value, @participants)
+    }
   }
   // The rest are why those go on holding, whichever message is delivered next.
   claim every at, node in @participants { Int(node.role) == at and is_in_step(node, @coord) }
@@ -59,7 +63,9 @@ pub type Cluster {
     }
   }
   claim every node in @participants { has_applied_active(node, @coord) }
-  claim every node in @participants { has_checked_promises(node, @coord) }
+  claim every node in @participants {
+    has_checked_promises(node, @coord, @network.is_down(:coord), @participants)
+  }
   claim every node in @participants {
     every id, state in node.states {
       if state == :aborted { is_doomed(id, @coord, @participants) }
@@ -76,6 +82,15 @@ spec fn is_source(coord: Coordinator, id: Name, name: Name, flight: Flight) -> B
     and record.amendment.flight == name
     and record.amendment.base + 1 == flight.revision
     and record.amendment.route == flight.route
+    and record.amendment.fuel == flight.fuel
+    and record.amendment.minutes == flight.minutes
+}
+
+// Whether every participant has moved on to a later revision than this amendment's.
+spec fn is_replaced(amendment: Amendment, nodes: [Participant; 3]) -> Bool {
+  every node in nodes {
+    node.flights.get(amendment.flight) is some(flight) and flight.revision > amendment.base + 1
+  }
 }
 
 spec fn is_flyable(amendment: Amendment, nodes: [Participant; 3]) -> Bool {
@@ -135,6 +150,62 @@ spec fn keeps_set_ups(before: [Participant; 3], after: [Participant; 3]) -> Bool
   }
 }
 
+// Whether this flight has these caps at every participant, and nothing else has changed.
+spec fn sets_only_caps(before: Cluster, after: Cluster, name: Name, caps: Caps) -> Bool {
+  identical(after.coord, before.coord)
+    and identical(after.network, before.network)
+    and every at, node in before.participants {
+      has_new_caps(node, after.participants[at], name, caps)
+    }
+}
+
+// Whether an amendment of this flight is over these caps, and is flown or may yet be.
+spec fn Cluster.clashes_with(self, id: Name, name: Name, caps: Caps) -> Bool {
+  record = @coord.records.get(id) else return false
+  amendment = record.amendment.value
+  amendment.flight == name and match record.decision {
+    some(:commit) => not is_replaced(amendment, @participants)
+      and (amendment.fuel > caps.fuel or amendment.minutes > caps.duty)
+    some(:abort) => false
+    none => not @network.is_down(:coord)
+      and (every node in @participants { node.states.get(id) != :aborted })
+      and ((@participants[Int(Role.fuel)].prepared.has(id) and amendment.fuel > caps.fuel)
+        or (@participants[Int(Role.crew)].prepared.has(id) and amendment.minutes > caps.duty))
+  }
+}
+
+// Caps that clash with no amendment still cover all that the old ones had to.
+proof fn new_caps_are_safe(before: Cluster, after: [Participant; 3], name: Name, caps: Caps) {
+  require every at, node in before.participants { has_new_caps(node, after[at], name, caps) }
+  require every id: Name { not before.clashes_with(id, name, caps) }
+
+  claim every id, record in before.coord.records {
+    if record.decision == :commit and not is_replaced(record.amendment.value, after) {
+      is_flyable(record.amendment.value, after)
+    }
+  } by {
+    prove not before.clashes_with(id, name, caps)
+    prove is_replaced(record.amendment.value, after)
+      == is_replaced(record.amendment.value, before.participants)
+  }
+
+  claim every node in after {
+    has_checked_promises(node, before.coord, before.network.is_down(:coord), after)
+  }
+
+  prove every id: Name {
+    is_doomed(id, before.coord, after) == is_doomed(id, before.coord, before.participants)
+  }
+
+  prove every node in before.participants {
+    every id, amendment in node.prepared {
+      not before.clashes_with(id, name, caps)
+        and before.coord.records.get(id)?.amendment == amendment
+        and not is_replaced(amendment.value, before.participants)
+    }
+  }
+}
+
 // Whether any new flight is just what the event set up.
 spec fn flights_as_set_up(before: [Participant; 3], after: [Participant; 3], event: Event) -> Bool {
   every at, node in after {
@@ -167,7 +238,16 @@ pub fn Cluster.apply(edit self, event: Event) -> List<Text> {
   // So the amendment and the caps that it's checked against are the ones that the events gave.
   claim records_as_proposed(old @coord, @coord, event)
   claim flights_as_set_up(old @participants, @participants, event)
-  claim keeps_set_ups(old @participants, @participants)
+  claim event is :caps(_, _) or keeps_set_ups(old @participants, @participants)
+
+  // P10. New caps are set just when their line is printed, and nothing else changes with them.
+  claim if event is :caps(name, caps) {
+    if result == [output.caps_line(name, caps)] {
+      sets_only_caps(old self, self, name, caps)
+    } else {
+      identical(self, old self)
+    }
+  }
 
   @attempt(event) catch refusal { ["refused {refusal.name}"] }
 }
@@ -177,7 +257,14 @@ fn Cluster.attempt(edit self, event: Event) -> List<Text> {
   claim keeps_outcomes(old @participants, @participants)
   claim records_as_proposed(old @coord, @coord, event)
   claim flights_as_set_up(old @participants, @participants, event)
-  claim keeps_set_ups(old @participants, @participants)
+  claim event is :caps(_, _) or keeps_set_ups(old @participants, @participants)
+  claim if event is :caps(name, caps) {
+    if succeeds {
+      result == [output.caps_line(name, caps)] and sets_only_caps(old self, self, name, caps)
+    } else {
+      identical(self, old self)
+    }
+  }
 
   match event {
     :flight(name, flight) => [@add_flight(name, flight)]
@@ -228,27 +315,76 @@ fn Cluster.add_flight(edit self, name: Name, flight: NewFlight) -> Text {
 
 // R15.
 fn Cluster.set_caps(edit self, name: Name, caps: Caps) -> Text {
+  claim if succeeds {
+    result == output.caps_line(name, caps) and sets_only_caps(old self, self, name, caps)
+  } else {
+    identical(self, old self)
+  }
+
+  // R16 refuses no more than it has to, and never refuses caps that don't go down.
+  spec is_set_up = (old self).has_flight(name)
+  claim succeeds == (is_set_up and not any id: Name { (old self).clashes_with(id, name, caps) })
+  claim if is_set_up and every node in old @participants {
+    node.flights[name].fuel_cap <= caps.fuel and node.flights[name].duty_cap <= caps.duty
+  } {
+    succeeds
+  }
+
   if not @has_flight(name) { fail Refusal.unknown }
-  if @participants.any(node => @needs_more(node, name, caps)) { fail Refusal.unflyable }
+  if Role.all.any(role => @needs_more(role, name, caps)) { fail Refusal.unflyable }
 
-  for edit node in @participants { node.set_caps(name, caps) }
+  prove every id: Name { not @clashes_with(id, name, caps) } by {
+    prove if @clashes_with(id, name, caps) and @coord.records[id].decision == :commit {
+      every node in @participants { node.promised.has(id) and node.states.get(id) != :aborted }
+    }
 
-  "caps {name} {caps.fuel} {caps.duty}"
+    // A commit that's active anywhere, and not yet replaced, is flown somewhere.
+    prove if @clashes_with(id, name, caps) {
+      every node in @participants { node.states.get(id) != :active }
+    }
+  }
+
+  for at, edit node in @participants {
+    invariant every i, before in old @participants {
+      if i < at {
+        has_new_caps(before, @participants[i], name, caps)
+      } else {
+        identical(@participants[i], before)
+      }
+    }
+
+    node.set_caps(name, caps)
+  }
+
+  proof new_caps_are_safe(old self, @participants, name, caps)
+  output.caps_line(name, caps)
 }
 
 // R16. Whether these caps are too low for the route that this participant flies, or for one that it
 // has passed. It can't take back a yes, and nobody else checks its cap.
-fn Cluster.needs_more(self, node: Participant, name: Name, caps: Caps) -> Bool {
+fn Cluster.needs_more(self, role: Role, name: Name, caps: Caps) -> Bool {
+  claim if result {
+    any id: Name { @clashes_with(id, name, caps) }
+  }
+
+  node = @participants[Int(role)]
   flight = node.flights[name]
-  if flight.fuel > caps.fuel or flight.minutes > caps.duty { return true }
+  if flight.fuel > caps.fuel or flight.minutes > caps.duty {
+    prove every id: Name {
+      if is_source(@coord, id, name, flight) { @clashes_with(id, name, caps) }
+    }
+
+    return true
+  }
 
   id = flight.lock else return false
-  is_over = match node.role {
+  is_over = match role {
     :dispatch => false
     :fuel => node.prepared[id].fuel > caps.fuel
     :crew => node.prepared[id].minutes > caps.duty
   }
 
+  prove if is_over and not @is_lost(id) { @clashes_with(id, name, caps) }
   is_over and not @is_lost(id)
 }
 

@@ -17,15 +17,20 @@ pub spec fn is_in_step(node: Participant, coord: Coordinator) -> Bool {
     }
 }
 
-// Whether each amendment that this participant has said yes to is within the cap that it checks.
-pub spec fn has_checked_promises(node: Participant, coord: Coordinator) -> Bool {
-  every id, state in node.states {
-    if state != :aborted {
-      coord.records.get(id) is some(record)
-        and node.flights.get(record.amendment.flight) is some(flight)
-        and (node.role != :fuel or record.amendment.fuel <= flight.fuel_cap)
-        and (node.role != :crew or record.amendment.minutes <= flight.duty_cap)
-    }
+// Whether each amendment that this participant has prepared is within the cap that it checks, or
+// else can never be committed. A coordinator that's down aborts what's open as it restarts.
+pub spec fn has_checked_promises(
+  node: Participant,
+  coord: Coordinator,
+  is_coord_down: Bool,
+  nodes: [Participant; 3],
+) -> Bool {
+  every id, amendment in node.prepared {
+    is_doomed(id, coord, nodes)
+      or (is_coord_down and coord.records.get(id)?.decision is none)
+      or (node.flights.get(amendment.flight) is some(flight)
+        and (node.role != :fuel or amendment.fuel <= flight.fuel_cap)
+        and (node.role != :crew or amendment.minutes <= flight.duty_cap))
   }
 }
 
@@ -74,6 +79,7 @@ pub proof fn message_keeps_routes(
 }
 
 // Whether each amendment that's active here is committed, and has moved its flight past its base.
+// Until the next one is active, the flight has its needs.
 pub spec fn has_applied_active(node: Participant, coord: Coordinator) -> Bool {
   every id, state in node.states {
     if state == :active {
@@ -81,6 +87,8 @@ pub spec fn has_applied_active(node: Participant, coord: Coordinator) -> Bool {
         and record.decision == :commit
         and node.flights.get(record.amendment.flight) is some(flight)
         and flight.revision > record.amendment.base
+        and (flight.revision > record.amendment.base + 1
+          or (flight.fuel == record.amendment.fuel and flight.minutes == record.amendment.minutes))
     }
   }
 }

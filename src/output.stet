@@ -1,7 +1,7 @@
 // The wording of the lines that describe messages and the nodes' states.
 import ./coordinator { Coordinator }
 import ./participant { Participant }
-import ./protocol { Change, Decision, Message, Name, Node }
+import ./protocol { Caps, Change, Decision, Message, Name, Node }
 
 pub fn state_line(node: Node, id: Name, change: Change) -> Text {
   state = match change {
@@ -14,6 +14,8 @@ pub fn state_line(node: Node, id: Name, change: Change) -> Text {
 
   "state {node.name()} {id} {state}"
 }
+
+pub fn caps_line(name: Name, caps: Caps) -> Text { "caps {name} {caps.fuel} {caps.duty}" }
 
 pub fn sent_line(number: Int, message: Message) -> Text {
   kind_and_id = match message {

@@ -101,6 +101,19 @@ pub spec fn keeps_promises(before: Participant, after: Participant) -> Bool {
   every id, _ in before.states { after.promised.has(id) == before.promised.has(id) }
 }
 
+// Whether this flight now has these caps, and nothing else has changed.
+pub spec fn has_new_caps(before: Participant, after: Participant, name: Name, caps: Caps) -> Bool {
+  was = before.flights.get(name) else return false
+  after.role == before.role
+    and identical(after.states, before.states)
+    and identical(after.prepared, before.prepared)
+    and after.promised == before.promised
+    and after.flights.get(name) == Flight { ..was, fuel_cap: caps.fuel, duty_cap: caps.duty }
+    and every other: Name {
+      other == name or after.flights.get(other) == before.flights.get(other)
+    }
+}
+
 pub fn Participant.new(role: Role) -> Participant { Participant { role } }
 
 pub fn Participant.add_flight(edit self, name: Name, flight: NewFlight) {
@@ -110,6 +123,8 @@ pub fn Participant.add_flight(edit self, name: Name, flight: NewFlight) {
 }
 
 pub fn Participant.set_caps(edit self, name: Name, caps: Caps) {
+  claim has_new_caps(old self, self, name, caps)
+
   edit flight = @flights.get(name) else panic("a flight that gets new caps has been set up")
   flight.fuel_cap = caps.fuel
   flight.duty_cap = caps.duty
