@@ -206,6 +206,26 @@ proof fn new_caps_are_safe(before: Cluster, after: [Participant; 3], name: Name,
   }
 }
 
+// A message changes no cap, and revives no amendment that's doomed or replaced.
+proof fn message_keeps_caps_met(before: Cluster, after: [Participant; 3]) {
+  require keeps_set_ups(before.participants, after)
+  require every at, node in before.participants {
+    every id: Name {
+      if node.has_vetoed(id) { after[at].has_vetoed(id) }
+    }
+  }
+
+  claim every id: Name {
+    if is_doomed(id, before.coord, before.participants) { is_doomed(id, before.coord, after) }
+  }
+
+  claim every _, record in before.coord.records {
+    if record.decision == :commit and not is_replaced(record.amendment.value, after) {
+      is_flyable(record.amendment.value, after)
+    }
+  }
+}
+
 // Whether any new flight is just what the event set up.
 spec fn flights_as_set_up(before: [Participant; 3], after: [Participant; 3], event: Event) -> Bool {
   every at, node in after {
@@ -427,6 +447,14 @@ fn Cluster.deliver(edit self, number: MessageNumber) -> List<Text> {
     :remark(sender, role, id, remark) => @pass_remark(sender, role, id, remark)
   }
 
+  // What has just been committed is prepared everywhere, so it's within the caps.
+  prove every id, record in @coord.records {
+    if record.decision == :commit and (old @coord).records.get(id)?.decision != :commit {
+      not is_doomed(id, @coord, @participants)
+        and every node in @participants { node.prepared.get(id) == record.amendment }
+    }
+  }
+
   if effects.is_empty() { ["ignored {number}"] } else { @carry_out(effects) }
 }
 
@@ -442,6 +470,7 @@ inline fn Cluster.pass_request(edit self, role: Role, request: Request) -> List<
   spec before = @participants[Int(role)]
   effects = @participants[Int(role)].receive(request)
   spec after = @participants[Int(role)]
+  proof message_keeps_caps_met(old self, @participants)
   prove has_applied_active(after, @coord)
   prove every other in old @participants {
     every name: Name {
@@ -480,6 +509,7 @@ inline fn Cluster.pass_remark(
       or (remark is :decision(_) and held == id)
   }
 
+  proof message_keeps_caps_met(old self, @participants)
   prove has_applied_active(after, @coord)
   prove every other in old @participants {
     every name: Name {
