@@ -174,6 +174,11 @@ spec fn Cluster.clashes_with(self, id: Name, name: Name, caps: Caps) -> Bool {
   }
 }
 
+spec fn Cluster.allows_caps(self, name: Name, caps: Caps) -> Bool {
+  (every node in @participants { node.flights.has(name) })
+    and every id: Name { not @clashes_with(id, name, caps) }
+}
+
 // Caps that clash with no amendment still cover all that the old ones had to.
 proof fn new_caps_are_safe(before: Cluster, after: [Participant; 3], name: Name, caps: Caps) {
   require every at, node in before.participants { has_new_caps(node, after[at], name, caps) }
@@ -269,6 +274,11 @@ pub fn Cluster.apply(edit self, event: Event) -> List<Text> {
     }
   }
 
+  // R15 and R16 refuse no more than they have to.
+  claim if event is :caps(name, caps) {
+    (result == [output.caps_line(name, caps)]) == (old self).allows_caps(name, caps)
+  }
+
   @attempt(event) catch refusal { ["refused {refusal.name}"] }
 }
 
@@ -278,6 +288,7 @@ fn Cluster.attempt(edit self, event: Event) -> List<Text> {
   claim records_as_proposed(old @coord, @coord, event)
   claim flights_as_set_up(old @participants, @participants, event)
   claim event is :caps(_, _) or keeps_set_ups(old @participants, @participants)
+  claim if event is :caps(name, caps) { succeeds == (old self).allows_caps(name, caps) }
   claim if event is :caps(name, caps) {
     if succeeds {
       result == [output.caps_line(name, caps)] and sets_only_caps(old self, self, name, caps)
@@ -341,10 +352,10 @@ fn Cluster.set_caps(edit self, name: Name, caps: Caps) -> Text {
     identical(self, old self)
   }
 
-  // R16 refuses no more than it has to, and never refuses caps that don't go down.
-  spec is_set_up = (old self).has_flight(name)
-  claim succeeds == (is_set_up and not any id: Name { (old self).clashes_with(id, name, caps) })
-  claim if is_set_up and every node in old @participants {
+  claim succeeds == (old self).allows_caps(name, caps)
+
+  // Caps that don't go down are never refused.
+  claim if (old self).has_flight(name) and every node in old @participants {
     node.flights[name].fuel_cap <= caps.fuel and node.flights[name].duty_cap <= caps.duty
   } {
     succeeds
