@@ -33,18 +33,22 @@ sent 7 coord crew abort A1
 
 If the coordinator is down or cut off, `consult crew` has the crew ask its two peers about each amendment that it has prepared. Delivering what follows settles the amendment at all three, unless all three are prepared for it. A peer that hasn't voted yet gives up its vote, so consulting early can abort a good amendment.
 
+After an aircraft or crew swap, `caps BA1 120 60` replaces a flight's fuel and duty caps, and every vote from then on goes by them. It gives `refused unflyable` if they're too low for an amended route that anyone still flies, or for one that fuel planning or crew briefing has passed against that cap and that can still be committed. Then amend the flight to a route that fits, or let that amendment abort, and lower the caps afterwards.
+
 Any message can be delivered again, so memory grows with the run. A million amendments, with their twelve million messages, take about 6 seconds and 1.2 GB.
 
 ## Limits
 - BASE stops at 999,999, so a flight at revision 1,000,000 can't be amended again. Proposing that BASE is malformed, and ends the run.
 - N stops at 999,999,999. A later message is still sent, but can't be delivered or dropped.
+- `flight` doesn't say what the first route needs, so at revision 1 nothing checks that route against new caps.
 - A line has no set length, and is held whole before it's checked. So a line takes about as much memory as it has bytes.
 
 ## What's proved
-For the whole cluster, after any sequence of events, including consults, with any number of flights and amendments (src/cluster.stet, supported by src/invariants.stet):
-- Past revision 1, every participant's route for a flight is that of a committed amendment of the revision before. A committed amendment is within fuel planning's fuel cap and crew briefing's duty cap.
+For the whole cluster, after any sequence of events, including consults and changes of caps, with any number of flights and amendments (src/cluster.stet, supported by src/invariants.stet):
+- Past revision 1, every participant's route for a flight is that of a committed amendment of the revision before. Until every participant has moved on from it, a committed amendment is within fuel planning's fuel cap and crew briefing's duty cap, as they stand now.
 - An amendment on record has exactly the fields that it was first proposed with. No event removes it or changes its decision.
-- A flight keeps the caps that it was set up with, and at revision 1 it has the route that it was set up with. Its revision never goes back.
+- A flight has the caps that it was set up with, or those of the last `caps` line printed for it (P10, with the participant's claim about votes below). At revision 1 it has the route that it was set up with. Its revision never goes back.
+- A `caps` event changes nothing but that flight's caps, and nothing at all if it's refused. It's refused exactly when the flight isn't set up, or the caps are too low as R16 says. Caps that don't go down are never too low.
 - An amendment that's active anywhere is committed at the coordinator, and aborted nowhere (P4).
 - A prepared amendment stays prepared, with its lock, until its own commit or abort is delivered to that participant, from the coordinator or a peer (P5).
 - Participants with the same revision of a flight have the same route (P7).
@@ -55,7 +59,7 @@ For the rules (src/rules.stet):
 - Votes from that vote function never add up to a commit of a route that's over the fuel or duty cap, or whose base isn't the revision that each voter had.
 
 For a participant (src/participant.stet):
-- It prepares a new amendment if P1 says yes, and otherwise aborts it. It follows a decision as P3 says, whether the coordinator or a peer sent it, and aborts an amendment that it's asked about before it knows it. No other message changes the state of an amendment that it knows.
+- It prepares a new amendment if P1 says yes by the caps that it has then, and otherwise aborts it. It follows a decision as P3 says, whether the coordinator or a peer sent it, and aborts an amendment that it's asked about before it knows it. No other message changes the state of an amendment that it knows.
 - A message changes a flight's revision and route only if it's the commit of the amendment that holds the lock, and then they become BASE+1 and that amendment's route. No message changes a cap.
 - A prepared amendment holds its flight's lock, and every lock belongs to a prepared amendment.
 - It answers a prepare with `yes` if it's then prepared, and with `no` if it's aborted, and acks each of the coordinator's decisions that it follows.
@@ -81,16 +85,17 @@ For the output (src/main.stet):
 - They cover the events that don't panic (see the last section).
 
 ## What's only tested
-- P6, that every amendment settles once the faults stop, along with the timeouts, retries and queries. src/promises.tests checks that, and P4, P5, P7 and P8 again:
+- P6, that every amendment settles once the faults stop, along with the timeouts, retries and queries. src/promises.tests checks that, and checks again P4, P5, P7, P8, P10 and that nobody flies over the caps:
   - in every state that a single amendment can reach without consults
   - in every state that it can reach with them. This search counts two states as one if they differ only in acks, in the votes on a decided amendment, or in messages that can change nothing more.
-  - in every state of two amendments of one flight, where the second competes with the first or builds on it. This search has no consults, and delivers no acks or queries until it checks that a state settles.
-  - on random runs of two flights with their own routes and caps, with lost, late and repeated messages, crashes, splits and consults.
+  - in every such state, with each cap moved at any point between what the amendment needs and one less.
+  - in every state of two amendments of one flight, where the second competes with the first or builds on it. This search has no consults or changes of caps, and delivers no acks or queries until it checks that a state settles.
+  - on random runs of two flights with their own routes and caps, with lost, late and repeated messages, crashes, splits, consults and changes of caps.
 - P9, that one consult settles an amendment that one or two participants are prepared for. src/promises.tests tries every order of delivery from each state of a single amendment, with the coordinator up and down. It also tries a random order from the middle of random runs, where the coordinator may be cut off.
 - That each event does what it should: which are refused or blocked, which messages are sent and in what order, and every line that's printed. The searches and the random runs are compared with a separate model of the spec (src/model.tests), and src/main.tests has the owner's examples.
 - Parsing (src/events.tests), and exit codes, including those for input that can't be read and output that can't be written (src/main.tests and test/streams.sh).
 - That each event is answered as it comes, over pipes that stay open (test/pipes.sh).
-- Speed on a long run (test/long_run.sh), and on a consult about 200,000 amendments (test/long_consults.sh).
+- Speed on a long run (test/long_run.sh), on a consult about 200,000 amendments (test/long_consults.sh), and on two million `caps` events (test/long_caps.sh).
 
 ## What's checked at run time
-Messages only name amendments that were accepted and flights that were set up, no node is given the same new flight or amendment twice, and a flight is set up unlocked at revision 1. A bug that broke one of those would stop the program with a panic.
+Messages only name amendments that were accepted and flights that were set up, no node is given the same new flight or amendment twice, and a flight is set up unlocked at revision 1, with no fuel or minutes for its route. A bug that broke one of those would stop the program with a panic.
