@@ -45,26 +45,28 @@ Any message can be delivered again, so memory grows with the run. A million amen
 
 ## What's proved
 For the whole cluster, after any sequence of events, including consults and changes of caps, with any number of flights and amendments (src/cluster.stet, supported by src/invariants.stet):
-- Past revision 1, every participant's route for a flight is that of a committed amendment of the revision before. Until every participant has moved on from it, a committed amendment is within fuel planning's fuel cap and crew briefing's duty cap, as they stand now.
-- An amendment on record has exactly the fields that it was first proposed with. No event removes it or changes its decision.
-- A flight has the caps that it was set up with, or those of the last `caps` line printed for it (P10, with the participant's claim about votes below). At revision 1 it has the route that it was set up with. Its revision never goes back.
+- At revision 1, a flight has the route that it was set up with. At each later revision, it has the route of a committed amendment of the revision before. Its revision never goes back.
+- A committed amendment is within its flight's present fuel and duty caps, until all three participants have moved on to a later one. The first route isn't checked against any caps.
+- An amendment on record has exactly the fields that it was first proposed with. No event removes it, or changes its decision once that's made.
+- A flight has the caps of its last accepted `caps` event, or else those that it was set up with. So after a refused `caps`, these promises are about the old caps, and not about the new aircraft or crew.
 - A `caps` event changes nothing but that flight's caps, and nothing at all if it's refused. It's refused exactly when the flight isn't set up, or the caps are too low as R16 says. Caps that don't go down are never too low.
 - An amendment that's active anywhere is committed at the coordinator, and aborted nowhere (P4).
 - A prepared amendment stays prepared, with its lock, until its own commit or abort is delivered to that participant, from the coordinator or a peer (P5).
-- Participants with the same revision of a flight have the same route (P7).
+- Participants with the same revision of a flight have the same route (P7). One that hasn't yet heard of a commit is still on the old revision and route.
 - An amendment that any participant has aborted is never committed, then or later (P8). Once it's active or aborted at a participant, no event changes that.
 
 For the rules (src/rules.stet):
-- The vote, decision and decision-receipt functions give exactly the answers of P1, P2 and P3.
-- Votes from that vote function never add up to a commit of a route that's over the fuel or duty cap, or whose base isn't the revision that each voter had.
+- The functions that cast a vote, decide an amendment and follow a decision give exactly the answers of P1, P2 and P3.
+- Such votes add up to a commit only if, as each was cast, the amendment was within the cap that its voter checks, and amended the revision that its voter had.
 
 For a participant (src/participant.stet):
-- It prepares a new amendment if P1 says yes by the caps that it has then, and otherwise aborts it. It follows a decision as P3 says, whether the coordinator or a peer sent it, and aborts an amendment that it's asked about before it knows it. No other message changes the state of an amendment that it knows.
+- It prepares a new amendment if P1 says yes by the caps that it has then (P10), and otherwise aborts it. If a peer asks about an amendment that it hasn't seen, it aborts that too.
+- It follows a commit or an abort as P3 says, whether the coordinator or a peer sent it. No other message changes the state of an amendment that it knows.
 - A message changes a flight's revision and route only if it's the commit of the amendment that holds the lock, and then they become BASE+1 and that amendment's route. No message changes a cap.
 - A prepared amendment holds its flight's lock, and every lock belongs to a prepared amendment.
 - It answers a prepare with `yes` if it's then prepared, and with `no` if it's aborted, and acks each of the coordinator's decisions that it follows.
 - It answers an `ask` with `commit` if it's then active, `abort` if it's aborted and `unsure` if it's prepared. If a peer's decision changes its state, it passes that on to the third participant. It never acks a peer's message.
-- It never sends a message that its state doesn't bear out, and its tick sends only queries.
+- Every message that it sends is true of its state. For example, it only sends `yes` while it's prepared. Its tick sends only queries.
 
 For the coordinator (src/coordinator.stet):
 - It commits only after a `yes` from each of the three. It adds a participant's first vote on an open amendment to the votes that it holds, and then decides by P2.
@@ -78,10 +80,10 @@ For the output (src/main.stet):
 - Every answer that has been printed is written out before the program reads more input, and before it reports a bad line.
 
 ### Where the proofs stop
-- Apart from the output's, they're about the nodes' states and the messages in the pool. They begin after a line is parsed, and end before an answer is worded.
-- The cluster's claims say that nothing bad happens, and not that anything does. They'd still hold if messages were never sent, or ticks and consults did nothing.
+- They're about what the nodes hold and send. That a line is read correctly, and that an answer says what really happened, is only tested. That includes the numbers on a `caps` line, the word after `refused`, and every `state` and `show` line.
+- They don't say that a good amendment gets committed, or that any amendment settles. They'd still hold if messages were never sent, if ticks and consults did nothing, or if the first tick timed out every open amendment.
 - The claims for a participant, the coordinator and the network say what each does when it's called. That an event makes the right call, as `restart coord` has to for open amendments to be aborted, is only tested.
-- P5's claim takes the network's word for whether a message is blocked.
+- That a crash or a split blocks the right messages is only tested.
 - They cover the events that don't panic (see the last section).
 
 ## What's only tested
