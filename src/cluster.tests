@@ -138,3 +138,22 @@ test "a route holds up the caps until the last participant has left it" {
   cluster.expect_caps_set("70 40")
   for caps in ["69 40", "70 39"] { cluster.expect_caps_refused(caps) }
 }
+
+// Everyone flies R1, on 80 of fuel and in 50 minutes. The next message is 13.
+fn with_amended_route() -> Cluster {
+  var cluster = Cluster()
+  _ = cluster.run("flight BA1 R0 100 60")
+  _ = cluster.run("propose A BA1 1 R1 80 50")
+  for number in 1..=12 { _ = cluster.run("deliver {number}") }
+  cluster
+}
+
+test "a flight keeps its route after a swap to a smaller aircraft" {
+  var cluster = with_amended_route()
+  cluster.expect_caps_refused("70 60")
+  _ = cluster.run("propose B BA1 2 R1 65 50")
+  expect cluster.run("deliver 13") == ["state dispatch B prepared", "sent 16 dispatch coord yes B"]
+
+  for number in 14..=21 { _ = cluster.run("deliver {number}") }
+  cluster.expect_caps_set("70 60")
+}
