@@ -120,13 +120,21 @@ fn Adversary.cap_near(edit self, need: Int) -> Int {
 fn Adversary.new_proposal(edit self) -> Text {
   flight = @one_of(flights)
   caps = @caps.get(flight) else Caps {}
-  proposal = Proposal {
+  var proposal = Proposal {
     id: "{flight}{@proposals.size}",
     flight,
     base: @seldom_above(1 + @committed.count(id => id.starts_with(flight))),
     route: @any_route(),
     fuel: @amount_near(caps.fuel),
     minutes: @amount_near(caps.duty),
+  }
+
+  // Each of the route and its two figures is often the same as in the flight's latest commit.
+  latest_id = @committed.last_where(id => id.starts_with(flight))
+  if @proposals.first_where(earlier => earlier.id == latest_id) is some(latest) {
+    if @rng.below(2) == 0 { proposal.route = latest.route }
+    if @rng.below(3) == 0 { proposal.fuel = latest.fuel }
+    if @rng.below(3) == 0 { proposal.minutes = latest.minutes }
   }
 
   @proposals.push(proposal)

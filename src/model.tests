@@ -209,7 +209,7 @@ fn Model.vote(edit self, node: Text, id: Text) {
   checks = [
     ("busy", @lock(node, proposal.flight) != "-"),
     ("stale", proposal.base != plan.revision),
-    ("unchanged", node == "dispatch" and proposal.route == plan.route),
+    ("unchanged", node == "dispatch" and @is_unchanged(proposal)),
     ("fuel", node == "fuel" and proposal.fuel > plan.fuel_cap),
     ("duty", node == "crew" and proposal.minutes > plan.duty_cap),
   ]
@@ -220,6 +220,16 @@ fn Model.vote(edit self, node: Text, id: Text) {
     @become(node, id, "prepared")
     @send(node, "coord", "yes", id)
   }
+}
+
+fn Model.is_unchanged(self, proposal: Proposal) -> Bool {
+  plan = @plans[("dispatch", proposal.flight)]
+  if plan.revision == 1 { return proposal.route == plan.route }
+
+  @proposals.any((id, earlier) => {
+    @state("dispatch", id) == "active"
+      and earlier == Proposal { ..proposal, base: plan.revision - 1 }
+  })
 }
 
 fn Model.decide(edit self, id: Text) {

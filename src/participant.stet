@@ -150,13 +150,13 @@ pub fn Participant.receive(edit self, request: Request) -> List<Effect> {
     @states.get(id) == rules.state_after((old @states).get(id), decision)
   }
 
-  // A new amendment is prepared if P1 gives it a yes, and is otherwise aborted.
+  // A new amendment is prepared if P1 gives it a yes, and is otherwise aborted for P1's reason.
   claim if request is :prepare(amendment) and not (old @states).has(amendment.id) {
     (old @flights).get(amendment.flight) is some(flight)
-      and if rules.vote(@role, flight, amendment.value) == :yes {
-        @prepared.get(amendment.id) == amendment
-      } else {
-        @states.get(amendment.id) == :aborted
+      and match rules.vote(@role, flight, amendment.value) {
+        :yes => @prepared.get(amendment.id) == amendment
+        :no(reason) => @states.get(amendment.id) == :aborted
+          and result.first() == :changed(:participant(@role), amendment.id, :aborted(reason))
       }
   }
 

@@ -1,5 +1,5 @@
 // The protocol's three decisions, as pure functions. Their claims are P1, P2 and P3 of SPEC.md.
-import ./protocol { Amendment, Decision, Flight, ParticipantState, Reason, Role, Vote }
+import ./protocol { Amendment, Caps, Decision, Flight, ParticipantState, Reason, Role, Vote }
 
 const timeout_age = 3
 
@@ -14,6 +14,8 @@ pub fn vote(role: Role, flight: Flight, amendment: Amendment) -> Verdict {
   spec is_current = amendment.base == flight.revision
   spec passes_own_check = match role {
     :dispatch => amendment.route != flight.route
+      or (flight.revision > 1 and amendment.fuel != flight.fuel)
+      or (flight.revision > 1 and amendment.minutes != flight.minutes)
     :fuel => amendment.fuel <= flight.fuel_cap
     :crew => amendment.minutes <= flight.duty_cap
   }
@@ -83,6 +85,21 @@ pub proof fn unflyable_route_is_never_committed(
       and amendment.minutes <= copies[Int(Role.crew)].duty_cap
       and every flight in copies { flight.revision == amendment.base }
   }
+}
+
+// A swap never forces a change of route. If a flight needs more than the new caps, then an
+// amendment that fits both them and the present ones gets everyone's yes, whatever its route.
+pub proof fn amendment_that_fits_a_swap_passes(
+  flight: Flight,
+  swapped: Caps,
+  amendment: Amendment,
+) {
+  require flight.revision > 1 and (flight.fuel > swapped.fuel or flight.minutes > swapped.duty)
+  require flight.lock is none and amendment.base == flight.revision
+  require amendment.fuel <= min(flight.fuel_cap, swapped.fuel)
+  require amendment.minutes <= min(flight.duty_cap, swapped.duty)
+
+  claim every role: Role { vote(role, flight, amendment) == :yes }
 }
 
 // A second decision, even a contrary one, never undoes what a first one did.
