@@ -1,8 +1,5 @@
 # Notes
 
-## Open questions
-- Should `caps` be able to go below what a route that's flown, or already agreed to, needs? The ticket says that either cap may go down, and that no route or amendment's state changes. On those inputs that would break rule 8, which the ticket doesn't name. So the rule is kept, and the event gives `refused unflyable` (R16). After a swap to a smaller aircraft, dispatch first has to amend the flight to a route that fits, and then lower the caps. If they should go down regardless, rule 8 has to become "within the caps that stood at its votes".
-
 ## What must always hold
 1. Nobody agrees to a route that fails their own check, amends an old revision, or competes with one that they've already agreed to (P1).
 2. A route is committed only if dispatch, fuel and crew all said yes, and silence can't keep it open for ever (P2).
@@ -11,16 +8,16 @@
 5. A participant that said yes keeps its word, and the flight's lock, until the coordinator or a peer tells it the outcome (P5).
 6. When the faults stop, every amendment ends up active everywhere or aborted everywhere (P6).
 7. The same revision of a flight is the same route for everyone (P7).
-8. Past revision 1, nobody flies by a route other than a committed amendment's, which is within the fuel and duty caps (Purpose, R16).
+8. Past revision 1, nobody flies by a route other than a committed amendment's, which is within the fuel and duty caps, even if it kept the route and changed only the figures (Purpose, R16).
 9. A flight is locked only while an amendment is prepared for it (R4, R7).
 10. Amendments, caps and first routes are kept exactly as their events gave them (R2, `flight`, `caps`).
 11. Each event is answered before the program waits for more input, and a lost answer ends the run.
 12. An amendment that any participant has aborted is never committed, then or later (P8).
 13. While the participants can reach each other, one consult settles an amendment at all three, unless all three are prepared for it (P9).
-14. A run with no `consult` pays nothing for it: it prints the same lines, and is no slower.
+14. A run with no `consult` is no slower for there being such an event.
 15. Once a `caps` line has been printed, every new vote on that flight goes by those caps, until the next such line for it. No other flight's caps change (P10).
 16. A change of caps changes no revision, route, lock or amendment's state, and sends no message (R15).
-17. A run with no `caps` event prints exactly what it did before there was one.
+17. Dispatch calls an amendment `unchanged` only when it repeats the active route and, past revision 1, both of that route's figures (R4, P1).
 
 ## Other rules
 - A line of only spaces is blank. A CR, a tab or a byte-order mark is a bad byte, so input with CR LF endings is malformed.

@@ -32,11 +32,17 @@ pub fn vote(role: Role, flight: Flight, amendment: Amendment) -> Verdict {
   if flight.lock is some(holder) and holder != amendment.id { return :no(:busy) }
   if amendment.base != flight.revision { return :no(:stale) }
   match role {
-    :dispatch if amendment.route == flight.route => :no(:unchanged)
+    :dispatch if is_unchanged(flight, amendment) => :no(:unchanged)
     :fuel if amendment.fuel > flight.fuel_cap => :no(:fuel)
     :crew if amendment.minutes > flight.duty_cap => :no(:duty)
     :dispatch | :fuel | :crew => :yes
   }
+}
+
+// The first route has no figures to compare.
+fn is_unchanged(flight: Flight, amendment: Amendment) -> Bool {
+  if amendment.route != flight.route { return false }
+  flight.revision == 1 or (amendment.fuel == flight.fuel and amendment.minutes == flight.minutes)
 }
 
 // The decision function (R6). Returns none if the amendment stays open.

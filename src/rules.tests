@@ -21,6 +21,15 @@ test "each role makes its own check" {
   expect vote(:crew, flight, bad_for_all) == :no(:duty)
 }
 
+test "past revision 1, a route is unchanged only with both of its figures" {
+  amended = Flight { ..flight, revision: 2, route: "AA-CC", fuel: 100, minutes: 60 }
+  repeat = Amendment { ..at_caps, base: 2 }
+  expect vote(:dispatch, amended, repeat) == :no(:unchanged)
+  expect vote(:dispatch, amended, Amendment { ..repeat, route: "AA-DD" }) == :yes
+  expect vote(:dispatch, amended, Amendment { ..repeat, fuel: each(99, 101) }) == :yes
+  expect vote(:dispatch, amended, Amendment { ..repeat, minutes: each(59, 61) }) == :yes
+}
+
 test "busy comes before stale, and stale before the role's check" {
   role = each(Role.all)
   stale = Amendment { ..bad_for_all, base: 2 }
