@@ -909,6 +909,372 @@ test "the fields of caps are checked as a flight's are" with scenarios {
   })
 }
 
+// After this, everyone flies R1, on 80 of fuel and in 50 minutes.
+const first_amendment = """
+  > flight F R0 100 60
+  flight F 1
+  > propose A F 1 R1 80 50
+  state coord A open
+  sent 1 coord dispatch prepare A
+  sent 2 coord fuel prepare A
+  sent 3 coord crew prepare A
+  > deliver 1
+  state dispatch A prepared
+  sent 4 dispatch coord yes A
+  > deliver 2
+  state fuel A prepared
+  sent 5 fuel coord yes A
+  > deliver 3
+  state crew A prepared
+  sent 6 crew coord yes A
+  > deliver 4
+  vote A dispatch yes
+  > deliver 5
+  vote A fuel yes
+  > deliver 6
+  vote A crew yes
+  state coord A committed
+  sent 7 coord dispatch commit A
+  sent 8 coord fuel commit A
+  sent 9 coord crew commit A
+  > deliver 7
+  state dispatch A active
+  sent 10 dispatch coord ack A
+  > deliver 8
+  state fuel A active
+  sent 11 fuel coord ack A
+  > deliver 9
+  state crew A active
+  sent 12 crew coord ack A
+  > deliver 10
+  acked A dispatch
+  > deliver 11
+  acked A fuel
+  > deliver 12
+  acked A crew
+  """
+
+test "the caps can drop once all three are active on a route's lower figures" with scenarios {
+  expect_transcript("""
+    {first_amendment}
+    > caps F 70 60
+    refused unflyable
+    > propose B F 2 R1 65 50
+    state coord B open
+    sent 13 coord dispatch prepare B
+    sent 14 coord fuel prepare B
+    sent 15 coord crew prepare B
+    > deliver 13
+    state dispatch B prepared
+    sent 16 dispatch coord yes B
+    > deliver 14
+    state fuel B prepared
+    sent 17 fuel coord yes B
+    > deliver 15
+    state crew B prepared
+    sent 18 crew coord yes B
+    > deliver 16
+    vote B dispatch yes
+    > deliver 17
+    vote B fuel yes
+    > deliver 18
+    vote B crew yes
+    state coord B committed
+    sent 19 coord dispatch commit B
+    sent 20 coord fuel commit B
+    sent 21 coord crew commit B
+    > deliver 19
+    state dispatch B active
+    sent 22 dispatch coord ack B
+    > deliver 20
+    state fuel B active
+    sent 23 fuel coord ack B
+    > caps F 70 60
+    refused unflyable
+    > deliver 21
+    state crew B active
+    sent 24 crew coord ack B
+    > caps F 64 60
+    refused unflyable
+    > caps F 70 60
+    caps F 70 60
+    > show crew
+    node crew up
+    flight F 3 R1 -
+    amendment A active
+    amendment B active
+    """)
+}
+
+test "a figure that goes up is a change, and so is going back to earlier figures" with scenarios {
+  expect_transcript("""
+    {first_amendment}
+    > propose B F 2 R1 80 50
+    state coord B open
+    sent 13 coord dispatch prepare B
+    sent 14 coord fuel prepare B
+    sent 15 coord crew prepare B
+    > deliver 13
+    state dispatch B aborted unchanged
+    sent 16 dispatch coord no B
+    > propose C F 2 R1 80 51
+    state coord C open
+    sent 17 coord dispatch prepare C
+    sent 18 coord fuel prepare C
+    sent 19 coord crew prepare C
+    > deliver 17
+    state dispatch C prepared
+    sent 20 dispatch coord yes C
+    > deliver 18
+    state fuel C prepared
+    sent 21 fuel coord yes C
+    > deliver 19
+    state crew C prepared
+    sent 22 crew coord yes C
+    > deliver 20
+    vote C dispatch yes
+    > deliver 21
+    vote C fuel yes
+    > deliver 22
+    vote C crew yes
+    state coord C committed
+    sent 23 coord dispatch commit C
+    sent 24 coord fuel commit C
+    sent 25 coord crew commit C
+    > deliver 23
+    state dispatch C active
+    sent 26 dispatch coord ack C
+    > deliver 24
+    state fuel C active
+    sent 27 fuel coord ack C
+    > deliver 25
+    state crew C active
+    sent 28 crew coord ack C
+    > propose D F 3 R1 80 51
+    state coord D open
+    sent 29 coord dispatch prepare D
+    sent 30 coord fuel prepare D
+    sent 31 coord crew prepare D
+    > deliver 29
+    state dispatch D aborted unchanged
+    sent 32 dispatch coord no D
+    > propose E F 3 R1 80 50
+    state coord E open
+    sent 33 coord dispatch prepare E
+    sent 34 coord fuel prepare E
+    sent 35 coord crew prepare E
+    > deliver 33
+    state dispatch E prepared
+    sent 36 dispatch coord yes E
+    > show dispatch
+    node dispatch up
+    flight F 3 R1 E
+    amendment A active
+    amendment B aborted
+    amendment C active
+    amendment D aborted
+    amendment E prepared
+    """)
+}
+
+test "the first route has no figures, but a later route's zeros are figures" with scenarios {
+  expect_transcript("""
+    > flight F R0 100 60
+    flight F 1
+    > propose A F 1 R0 80 50
+    state coord A open
+    sent 1 coord dispatch prepare A
+    sent 2 coord fuel prepare A
+    sent 3 coord crew prepare A
+    > deliver 1
+    state dispatch A aborted unchanged
+    sent 4 dispatch coord no A
+    > propose B F 1 R1 0 0
+    state coord B open
+    sent 5 coord dispatch prepare B
+    sent 6 coord fuel prepare B
+    sent 7 coord crew prepare B
+    > deliver 5
+    state dispatch B prepared
+    sent 8 dispatch coord yes B
+    > deliver 6
+    state fuel B prepared
+    sent 9 fuel coord yes B
+    > deliver 7
+    state crew B prepared
+    sent 10 crew coord yes B
+    > deliver 8
+    vote B dispatch yes
+    > deliver 9
+    vote B fuel yes
+    > deliver 10
+    vote B crew yes
+    state coord B committed
+    sent 11 coord dispatch commit B
+    sent 12 coord fuel commit B
+    sent 13 coord crew commit B
+    > deliver 11
+    state dispatch B active
+    sent 14 dispatch coord ack B
+    > deliver 12
+    state fuel B active
+    sent 15 fuel coord ack B
+    > deliver 13
+    state crew B active
+    sent 16 crew coord ack B
+    > propose C F 2 R1 0 0
+    state coord C open
+    sent 17 coord dispatch prepare C
+    sent 18 coord fuel prepare C
+    sent 19 coord crew prepare C
+    > deliver 17
+    state dispatch C aborted unchanged
+    sent 20 dispatch coord no C
+    > propose D F 2 R1 1 0
+    state coord D open
+    sent 21 coord dispatch prepare D
+    sent 22 coord fuel prepare D
+    sent 23 coord crew prepare D
+    > deliver 21
+    state dispatch D prepared
+    sent 24 dispatch coord yes D
+    > show dispatch
+    node dispatch up
+    flight F 2 R1 D
+    amendment A aborted
+    amendment B active
+    amendment C aborted
+    amendment D prepared
+    """)
+}
+
+test "an amendment that keeps its route meets the other checks, in the same order" with scenarios {
+  expect_transcript("""
+    {first_amendment}
+    > propose B F 2 R1 101 50
+    state coord B open
+    sent 13 coord dispatch prepare B
+    sent 14 coord fuel prepare B
+    sent 15 coord crew prepare B
+    > deliver 13
+    state dispatch B prepared
+    sent 16 dispatch coord yes B
+    > deliver 14
+    state fuel B aborted fuel
+    sent 17 fuel coord no B
+    > propose C F 2 R1 65 50
+    state coord C open
+    sent 18 coord dispatch prepare C
+    sent 19 coord fuel prepare C
+    sent 20 coord crew prepare C
+    > deliver 18
+    state dispatch C aborted busy
+    sent 21 dispatch coord no C
+    > deliver 17
+    vote B fuel no
+    state coord B aborted vote
+    sent 22 coord dispatch abort B
+    sent 23 coord fuel abort B
+    sent 24 coord crew abort B
+    > deliver 22
+    state dispatch B aborted decision
+    sent 25 dispatch coord ack B
+    > propose D F 1 R1 65 50
+    state coord D open
+    sent 26 coord dispatch prepare D
+    sent 27 coord fuel prepare D
+    sent 28 coord crew prepare D
+    > deliver 26
+    state dispatch D aborted stale
+    sent 29 dispatch coord no D
+    > propose E F 2 R1 80 50
+    state coord E open
+    sent 30 coord dispatch prepare E
+    sent 31 coord fuel prepare E
+    sent 32 coord crew prepare E
+    > deliver 30
+    state dispatch E aborted unchanged
+    sent 33 dispatch coord no E
+    > show dispatch
+    node dispatch up
+    flight F 2 R1 -
+    amendment A active
+    amendment B aborted
+    amendment C aborted
+    amendment D aborted
+    amendment E aborted
+    """)
+}
+
+test "a peer's commit brings a kept route's new figures, for caps that go both ways"
+    with scenarios {
+  expect_transcript("""
+    {first_amendment}
+    > caps F 70 90
+    refused unflyable
+    > caps F 100 90
+    caps F 100 90
+    > propose B F 2 R1 65 80
+    state coord B open
+    sent 13 coord dispatch prepare B
+    sent 14 coord fuel prepare B
+    sent 15 coord crew prepare B
+    > deliver 13
+    state dispatch B prepared
+    sent 16 dispatch coord yes B
+    > deliver 14
+    state fuel B prepared
+    sent 17 fuel coord yes B
+    > deliver 15
+    state crew B prepared
+    sent 18 crew coord yes B
+    > deliver 16
+    vote B dispatch yes
+    > deliver 17
+    vote B fuel yes
+    > deliver 18
+    vote B crew yes
+    state coord B committed
+    sent 19 coord dispatch commit B
+    sent 20 coord fuel commit B
+    sent 21 coord crew commit B
+    > deliver 20
+    state fuel B active
+    sent 22 fuel coord ack B
+    > crash coord
+    crashed coord
+    > consult dispatch
+    sent 23 dispatch fuel ask B
+    sent 24 dispatch crew ask B
+    > deliver 23
+    sent 25 fuel dispatch commit B
+    > deliver 25
+    state dispatch B active
+    sent 26 dispatch crew commit B
+    > deliver 26
+    state crew B active
+    sent 27 crew fuel commit B
+    > caps F 70 90
+    caps F 70 90
+    > restart coord
+    restarted coord
+    > propose C F 3 R1 65 80
+    state coord C open
+    sent 28 coord dispatch prepare C
+    sent 29 coord fuel prepare C
+    sent 30 coord crew prepare C
+    > deliver 28
+    state dispatch C aborted unchanged
+    sent 31 dispatch coord no C
+    > show dispatch
+    node dispatch up
+    flight F 3 R1 -
+    amendment A active
+    amendment B active
+    amendment C aborted
+    """)
+}
+
 test "empty input prints nothing" with scenarios { expect_run("", CommandResult {}) }
 
 test "a malformed line ends the run, and keeps earlier output" with scenarios {
