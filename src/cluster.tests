@@ -123,10 +123,10 @@ test "a lost amendment doesn't hold up the caps, even where it's still prepared"
     == ["node fuel up", "flight BA1 1 AA-BB A1", "amendment A1 prepared"]
 }
 
-test "a route holds up the caps until the last participant has left it" {
+test "a route's figures hold up the caps until the last participant has left them" {
   var cluster = with_proposal()
   for number in 1..=9 { _ = cluster.run("deliver {number}") }
-  _ = cluster.run("propose A2 BA1 2 AA-DD 70 40")
+  _ = cluster.run("propose A2 BA1 2 {each("AA-DD", "AA-CC")} 70 40")
   for number in 13..=18 { _ = cluster.run("deliver {number}") }
 
   // Messages 19 to 21 are A2's commits.

@@ -386,12 +386,8 @@ fn caps_moves() -> List<Text> {
   })
 }
 
-test "whenever the caps change, one amendment is safe in every state, and can settle" {
-  set_time_limit(120s)
-  var start = Run {}, answered = Set<Text>()
-  start.step("flight F R0 100 60")
-  start.step("propose A F 1 R1 100 60")
-
+fn search_with_caps(take start: Run) {
+  var answered = Set<Text>()
   state_count = search(
     start,
     run => run.moves() + Role.all.map(role => "consult {role.name}") + caps_moves(),
@@ -407,4 +403,24 @@ test "whenever the caps change, one amendment is safe in every state, and can se
   ] {
     expect answered.has(answer)
   }
+}
+
+test "whenever the caps change, one amendment is safe in every state, and can settle" {
+  set_time_limit(120s)
+  var start = Run {}
+  start.step("flight F R0 100 60")
+  start.step("propose A F 1 R1 100 60")
+  search_with_caps(start)
+}
+
+test "whenever the caps change, an amendment that keeps its route is as safe as any other" {
+  set_time_limit(120s)
+
+  // A takes both figures up, so the caps can move between what the route needs now and will need.
+  var start = Run {}
+  start.step("flight F R0 100 60")
+  start.step("propose Z F 1 R1 99 59")
+  for number in 1..=12 { start.step("deliver {number}") }
+  start.step("propose A F 2 R1 100 60")
+  search_with_caps(start)
 }
