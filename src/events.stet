@@ -1,6 +1,8 @@
 // The driver's events, and how each is read from a line of input.
 import ./protocol { Amendment, Amount, Base, Caps, Flight, Name, NewFlight, Node, Role, Route }
 
+const max_field_size = protocol.max_route_size  // No other field can be as long as a route.
+
 pub type MessageNumber = Int where 1 <= it <= 999_999_999
 
 pub type Event =
@@ -42,9 +44,16 @@ pub fn parse(line: [u8]) -> Event? {
   text = line.utf8() else panic("printable ASCII is UTF-8")
   var words = text.words()
   word = Word.from_name(try words.next()) else fail BadLine.malformed
-  fields = words.list()
+  var fields = List<Str>()
+  while words.next() is some(field) {
+    if fields.size == word.max_fields { fail BadLine.malformed }
+    fields.push(field)
+  }
+
   if fields.size < word.min_fields { fail BadLine.missing }
-  if fields.size > word.max_fields { fail BadLine.malformed }
+
+  // A name or a route is copied before its type checks it, so a huge one mustn't get that far.
+  if fields.any(field => field.size > max_field_size) { fail BadLine.malformed }
 
   parse_fields(word, fields) else fail BadLine.malformed
 }

@@ -1291,6 +1291,23 @@ test "missing fields are reported with a line number that counts blank lines" wi
   expect_run(input, CommandResult { exit_code: 2, stderr: "line {number}: missing\n" })
 }
 
+test "a line of many fields is malformed" with scenarios {
+  expect_run("heal\nheal{" a".repeat(200)}\nheal\n", CommandResult {
+    exit_code: 2,
+    stdout: "healed\n",
+    stderr: "line 2: malformed\n",
+  })
+}
+
+test "too few fields are missing, even if one is too long" with scenarios {
+  route = "R".repeat(200)
+  expect_run("flight F {route} 100 60\npropose A F 1 {route}{route} 80\n", CommandResult {
+    exit_code: 2,
+    stdout: "flight F 1\n",
+    stderr: "line 2: missing\n",
+  })
+}
+
 test "a byte-order mark is malformed" with scenarios {
   expect_run("\u{feff}heal\n", CommandResult { exit_code: 2, stderr: "line 1: malformed\n" })
 }

@@ -5,8 +5,10 @@ pub type Role = dispatch | fuel | crew
 
 pub type Name = Text where 1 <= it.size <= 16 and it.bytes.all(b => is_alphanumeric(b))
 
+pub const max_route_size = 200
+
 pub type Route = Text
-  where 1 <= it.size <= 200 and it.bytes.all(b => is_alphanumeric(b) or b == '-')
+  where 1 <= it.size <= max_route_size and it.bytes.all(b => is_alphanumeric(b) or b == '-')
 
 // This is 32 bits to keep a Flight small. With an Int, flights take a tenth more memory.
 pub type Amount = u32 where it <= 1_000_000
