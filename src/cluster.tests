@@ -157,3 +157,20 @@ test "a flight keeps its route after a swap to a smaller aircraft" {
   for number in 14..=21 { _ = cluster.run("deliver {number}") }
   cluster.expect_caps_set("70 60")
 }
+
+test "votes go by both of the old caps after a refusal" {
+  var cluster = with_amended_route()
+  cluster.expect_caps_refused("70 90")
+  _ = cluster.run("propose B BA1 2 R2 95 80")
+  expect cluster.run("deliver 14")[0] == "state fuel B prepared"
+  expect cluster.run("deliver 15")[0] == "state crew B aborted duty"
+}
+
+test "an amendment that dispatch is bound to vote down holds up the caps until it has" {
+  var cluster = Cluster()
+  for line in ["flight BA1 R0 100 60", "propose A BA1 1 R0 80 50"] { _ = cluster.run(line) }
+  cluster.deliver_all([2])
+  cluster.expect_caps_refused("70 60")
+  expect cluster.run("deliver 1")[0] == "state dispatch A aborted unchanged"
+  cluster.expect_caps_set("70 60")
+}
