@@ -1278,7 +1278,7 @@ test "a peer's commit brings a kept route's new figures, for caps that go both w
 test "empty input prints nothing" with scenarios { expect_run("", CommandResult {}) }
 
 test "a malformed line ends the run, and keeps earlier output" with scenarios {
-  input = each("heal\nboom\n", "heal\nboom\nheal\n", "heal\nheal\r\n")
+  input = each("heal\nboom\n", "heal\nboom\nheal\n", "heal\nheal\r\n", "heal\ndeliver\r\nheal\n")
   expect_run(input, CommandResult {
     exit_code: 2,
     stdout: "healed\n",
@@ -1318,4 +1318,282 @@ test "blank lines are skipped, and the last line needs no LF" with scenarios {
 
 test "any argument is refused" with scenarios {
   expect_run("heal\n", CommandResult { exit_code: 2, stderr: "usage\n" }, each("x", "--help", "--"))
+}
+
+test "caps move between the votes, but not below what fuel has said yes to" with scenarios {
+  expect_transcript("""
+    > flight F R0 100 60
+    flight F 1
+    > propose A F 1 R1 80 50
+    state coord A open
+    sent 1 coord dispatch prepare A
+    sent 2 coord fuel prepare A
+    sent 3 coord crew prepare A
+    > deliver 1
+    state dispatch A prepared
+    sent 4 dispatch coord yes A
+    > caps F 0 0
+    caps F 0 0
+    > caps F 100 60
+    caps F 100 60
+    > deliver 2
+    state fuel A prepared
+    sent 5 fuel coord yes A
+    > caps F 80 49
+    caps F 80 49
+    > caps F 79 60
+    refused unflyable
+    > deliver 3
+    state crew A aborted duty
+    sent 6 crew coord no A
+    > caps F 79 60
+    caps F 79 60
+    > show fuel
+    node fuel up
+    flight F 1 R0 A
+    amendment A prepared
+    """)
+}
+
+test "a coordinator's crash frees the caps from an open amendment, but not a committed one"
+    with scenarios {
+  expect_transcript("""
+    > flight F R0 100 60
+    flight F 1
+    > propose A F 1 R1 80 50
+    state coord A open
+    sent 1 coord dispatch prepare A
+    sent 2 coord fuel prepare A
+    sent 3 coord crew prepare A
+    > deliver 1
+    state dispatch A prepared
+    sent 4 dispatch coord yes A
+    > deliver 2
+    state fuel A prepared
+    sent 5 fuel coord yes A
+    > deliver 3
+    state crew A prepared
+    sent 6 crew coord yes A
+    > deliver 4
+    vote A dispatch yes
+    > deliver 5
+    vote A fuel yes
+    > deliver 6
+    vote A crew yes
+    state coord A committed
+    sent 7 coord dispatch commit A
+    sent 8 coord fuel commit A
+    sent 9 coord crew commit A
+    > flight G R0 100 60
+    flight G 1
+    > propose B G 1 R1 80 50
+    state coord B open
+    sent 10 coord dispatch prepare B
+    sent 11 coord fuel prepare B
+    sent 12 coord crew prepare B
+    > deliver 12
+    state crew B prepared
+    sent 13 crew coord yes B
+    > caps G 100 49
+    refused unflyable
+    > crash coord
+    crashed coord
+    > caps G 100 49
+    caps G 100 49
+    > caps F 100 49
+    refused unflyable
+    > caps F 80 50
+    caps F 80 50
+    > restart coord
+    restarted coord
+    state coord B aborted restart
+    sent 14 coord dispatch abort B
+    sent 15 coord fuel abort B
+    sent 16 coord crew abort B
+    > deliver 13
+    ignored 13
+    """)
+}
+
+test "ticks make up for late prepares and a dropped commit, and repeats are ignored"
+    with scenarios {
+  expect_transcript("""
+    > flight F R0 100 60
+    flight F 1
+    > propose A F 1 R1 80 50
+    state coord A open
+    sent 1 coord dispatch prepare A
+    sent 2 coord fuel prepare A
+    sent 3 coord crew prepare A
+    > deliver 2
+    state fuel A prepared
+    sent 4 fuel coord yes A
+    > deliver 4
+    vote A fuel yes
+    > deliver 4
+    ignored 4
+    > tick fuel
+    sent 5 fuel coord query A
+    > deliver 5
+    ignored 5
+    > tick coord
+    sent 6 coord dispatch prepare A
+    sent 7 coord crew prepare A
+    > deliver 6
+    state dispatch A prepared
+    sent 8 dispatch coord yes A
+    > deliver 7
+    state crew A prepared
+    sent 9 crew coord yes A
+    > deliver 8
+    vote A dispatch yes
+    > deliver 9
+    vote A crew yes
+    state coord A committed
+    sent 10 coord dispatch commit A
+    sent 11 coord fuel commit A
+    sent 12 coord crew commit A
+    > drop 12
+    dropped 12
+    > deliver 10
+    state dispatch A active
+    sent 13 dispatch coord ack A
+    > deliver 11
+    state fuel A active
+    sent 14 fuel coord ack A
+    > deliver 13
+    acked A dispatch
+    > deliver 14
+    acked A fuel
+    > deliver 14
+    ignored 14
+    > deliver 1
+    ignored 1
+    > tick coord
+    sent 15 coord crew commit A
+    > deliver 15
+    state crew A active
+    sent 16 crew coord ack A
+    > deliver 16
+    acked A crew
+    > tick coord
+    idle coord
+    > deliver 5
+    sent 17 coord fuel commit A
+    > propose A F 1 R1 80 50
+    already A committed
+    """)
+}
+
+test "a down coordinator is shown in byte order, and aborts in order of acceptance" with scenarios {
+  expect_transcript("""
+    > flight F R0 100 60
+    flight F 1
+    > propose b F 1 R1 80 50
+    state coord b open
+    sent 1 coord dispatch prepare b
+    sent 2 coord fuel prepare b
+    sent 3 coord crew prepare b
+    > propose A2 F 1 R2 80 50
+    state coord A2 open
+    sent 4 coord dispatch prepare A2
+    sent 5 coord fuel prepare A2
+    sent 6 coord crew prepare A2
+    > propose A10 F 1 R3 80 50
+    state coord A10 open
+    sent 7 coord dispatch prepare A10
+    sent 8 coord fuel prepare A10
+    sent 9 coord crew prepare A10
+    > deliver 4
+    state dispatch A2 prepared
+    sent 10 dispatch coord yes A2
+    > deliver 10
+    vote A2 dispatch yes
+    > crash coord
+    crashed coord
+    > show coord
+    node coord down
+    amendment A10 open yes=0 ack=0
+    amendment A2 open yes=0 ack=0
+    amendment b open yes=0 ack=0
+    > propose b F 1 R1 80 50
+    refused down
+    > tick coord
+    refused down
+    > restart coord
+    restarted coord
+    state coord b aborted restart
+    sent 11 coord dispatch abort b
+    sent 12 coord fuel abort b
+    sent 13 coord crew abort b
+    state coord A2 aborted restart
+    sent 14 coord dispatch abort A2
+    sent 15 coord fuel abort A2
+    sent 16 coord crew abort A2
+    state coord A10 aborted restart
+    sent 17 coord dispatch abort A10
+    sent 18 coord fuel abort A10
+    sent 19 coord crew abort A10
+    """)
+}
+
+test "a split replaces the one before, and a blocked message can be dropped" with scenarios {
+  expect_transcript("""
+    > flight F R0 100 60
+    flight F 1
+    > propose A F 1 R1 80 50
+    state coord A open
+    sent 1 coord dispatch prepare A
+    sent 2 coord fuel prepare A
+    sent 3 coord crew prepare A
+    > split coord dispatch fuel
+    split
+    > deliver 3
+    blocked 3
+    > deliver 2
+    state fuel A prepared
+    sent 4 fuel coord yes A
+    > split crew coord
+    split
+    > deliver 3
+    state crew A prepared
+    sent 5 crew coord yes A
+    > deliver 4
+    blocked 4
+    > drop 4
+    dropped 4
+    > deliver 4
+    refused missing
+    > drop 4
+    refused missing
+    > crash crew
+    crashed crew
+    > show crew
+    node crew down
+    flight F 1 R0 A
+    amendment A prepared
+    """)
+}
+
+test "every field may be at its limit, and a BASE past it ends the run" with scenarios {
+  name = "aZ09".repeat(4)
+  input = """
+    flight {name} - 0 0
+    propose {name} {name} 999999 {"aZ9-".repeat(50)} 1000000 1000000
+    deliver 2
+    deliver 999999999
+    propose B {name} 1000000 R1 0 0
+    heal\n
+    """
+  stdout = """
+    flight {name} 1
+    state coord {name} open
+    sent 1 coord dispatch prepare {name}
+    sent 2 coord fuel prepare {name}
+    sent 3 coord crew prepare {name}
+    state fuel {name} aborted stale
+    sent 4 fuel coord no {name}
+    refused missing\n
+    """
+  expect_run(input, CommandResult { exit_code: 2, stdout, stderr: "line 5: malformed\n" })
 }
