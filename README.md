@@ -95,13 +95,13 @@ For the output (src/main.stet):
 - They cover the events that don't panic (see the last section).
 
 ## What's only tested
-- P6, that every amendment settles once the faults stop, along with the timeouts, retries and queries. src/promises.tests checks that, and checks again P4, P5, P7, P8, P10 and that nobody flies over the caps:
+- P6, that every amendment settles once the faults stop, along with the timeouts, retries and queries. src/searches.tests checks that, and checks again P4, P5, P7, P8, P10 and that nobody flies over the caps:
   - in every state that a single amendment can reach without consults
   - in every state that it can reach with them. This search counts two states as one if they differ only in acks, in the votes on a decided amendment, or in messages that can change nothing more.
   - in every such state, with each cap moved at any point between what the amendment needs and one less. That's searched both for a new route and for one that's kept with higher figures.
   - in every state of two amendments of one flight, where the second competes with the first or builds on it. This search has no consults or changes of caps, and delivers no acks or queries until it checks that a state settles.
   - on random runs of two flights with their own routes and caps, with lost, late and repeated messages, crashes, splits, consults and changes of caps.
-- P9, that one consult settles an amendment that one or two participants are prepared for. src/promises.tests tries every order of delivery from each state of a single amendment, with the coordinator up and down. It also tries a random order from the middle of random runs, where the coordinator may be cut off.
+- P9, that one consult settles an amendment that one or two participants are prepared for. src/searches.tests tries every order of delivery from each state of a single amendment, with the coordinator up and down. It also tries a random order from the middle of random runs, where the coordinator may be cut off.
 - That each event does what it should: which are refused or blocked, which messages are sent and in what order, and every line that's printed. The searches and the random runs are compared with a separate model of the spec (src/model.tests), and src/main.tests has the owner's examples.
 - Parsing (src/events.tests), and exit codes, including those for input that can't be read and output that can't be written (src/main.tests and test/streams.sh).
 - That each event is answered as it comes, over pipes that stay open (test/pipes.sh).

@@ -1,21 +1,23 @@
 // The four nodes and the network between them, stepped one event at a time.
-import ./coordinator { Coordinator, keeps_records }
+import ./coordinator { Coordinator }
 import ./events { Event, MessageNumber }
 import ./invariants {
   are_safe_to_send, can_catch_up, has_applied_active, has_checked_promises, is_in_step, is_doomed,
-  is_safe_to_deliver, message_keeps_routes,
+  is_safe_to_deliver, message_keeps_caps_met, message_keeps_routes, new_caps_are_safe,
 }
 import ./network { Network }
 import ./output
 import ./participant { Participant, has_new_caps }
-import ./protocol {
-  Amendment, Caps, Effect, Flight, Message, Name, NewFlight, Node, Remark, Request, Role,
+import ./promises {
+  allows_caps, clashes_with, delivered_by, flights_as_set_up, is_flyable, is_replaced, is_source,
+  keeps_outcomes, keeps_set_ups, records_as_proposed, sets_only_caps, stays_prepared,
 }
+import ./protocol { Amendment, Caps, Effect, Name, NewFlight, Node, Remark, Request, Role }
 
 pub type Cluster {
   pub readonly coord: Coordinator,
   pub readonly participants: [Participant; 3],  // Each is at the position of its Role.
-  network: Network,
+  pub readonly network: Network,
 }
   // P4. An amendment that's active anywhere is committed, and isn't aborted anywhere.
   claim every node in @participants {
@@ -75,172 +77,6 @@ pub type Cluster {
     if slot is some(message) { is_safe_to_deliver(message, @coord, @participants) }
   }
 
-// Whether this amendment is committed, and is the one that gives a flight its revision and route.
-spec fn is_source(coord: Coordinator, id: Name, name: Name, flight: Flight) -> Bool {
-  record = coord.records.get(id) else return false
-  record.decision == :commit
-    and record.amendment.flight == name
-    and record.amendment.base + 1 == flight.revision
-    and record.amendment.route == flight.route
-    and record.amendment.fuel == flight.fuel
-    and record.amendment.minutes == flight.minutes
-}
-
-// Whether every participant has moved on to a later revision than this amendment's.
-spec fn is_replaced(amendment: Amendment, nodes: [Participant; 3]) -> Bool {
-  every node in nodes {
-    node.flights.get(amendment.flight) is some(flight) and flight.revision > amendment.base + 1
-  }
-}
-
-spec fn is_flyable(amendment: Amendment, nodes: [Participant; 3]) -> Bool {
-  at_fuel = nodes[Int(Role.fuel)].flights.get(amendment.flight) else return false
-  at_crew = nodes[Int(Role.crew)].flights.get(amendment.flight) else return false
-  amendment.fuel <= at_fuel.fuel_cap and amendment.minutes <= at_crew.duty_cap
-}
-
-// The message that this event would get through to its receiver, if there is one.
-spec fn Cluster.delivered_by(self, event: Event) -> Message? {
-  :deliver(number) = event else return none
-  message = try @network.message(number)
-  if @network.is_blocked(message) { none } else { message }
-}
-
-spec fn stays_prepared(
-  before: [Participant; 3],
-  after: [Participant; 3],
-  delivered: Message?,
-) -> Bool {
-  every at, node in before {
-    every id, amendment in node.prepared {
-      (after[at].states.get(id) == :prepared
-          and after[at].flights.get(amendment.flight)?.lock == id)
-        or (delivered
-            is some(:request(role, :decision(decided, _)) | :remark(_, role, decided, :decision(_)))
-          and role == node.role
-          and decided == id)
-    }
-  }
-}
-
-// Whether every amendment that was active or aborted at a participant still is.
-spec fn keeps_outcomes(before: [Participant; 3], after: [Participant; 3]) -> Bool {
-  every at, node in before {
-    every id, state in node.states { state == :prepared or after[at].states.get(id) == state }
-  }
-}
-
-// Whether the records and decisions all stand, and any new record is just what was proposed.
-spec fn records_as_proposed(before: Coordinator, after: Coordinator, event: Event) -> Bool {
-  keeps_records(before, after) and every id, record in after.records {
-    before.records.has(id) or event == :propose(record.amendment.value)
-  }
-}
-
-// Whether every flight keeps its caps, and changes its route only by moving to a later revision.
-spec fn keeps_set_ups(before: [Participant; 3], after: [Participant; 3]) -> Bool {
-  every at, node in before {
-    every name, was in node.flights {
-      after[at].flights.get(name) is some(now)
-        and now.fuel_cap == was.fuel_cap
-        and now.duty_cap == was.duty_cap
-        and (now.revision > was.revision
-          or (now.revision == was.revision and now.route == was.route))
-    }
-  }
-}
-
-// Whether this flight has these caps at every participant, and nothing else has changed.
-spec fn sets_only_caps(before: Cluster, after: Cluster, name: Name, caps: Caps) -> Bool {
-  identical(after.coord, before.coord)
-    and identical(after.network, before.network)
-    and every at, node in before.participants {
-      has_new_caps(node, after.participants[at], name, caps)
-    }
-}
-
-// Whether an amendment of this flight is over these caps, and is flown or may yet be.
-spec fn Cluster.clashes_with(self, id: Name, name: Name, caps: Caps) -> Bool {
-  record = @coord.records.get(id) else return false
-  amendment = record.amendment.value
-  amendment.flight == name and match record.decision {
-    some(:commit) => not is_replaced(amendment, @participants)
-      and (amendment.fuel > caps.fuel or amendment.minutes > caps.duty)
-    some(:abort) => false
-    none => not @network.is_down(:coord)
-      and (every node in @participants { node.states.get(id) != :aborted })
-      and ((@participants[Int(Role.fuel)].prepared.has(id) and amendment.fuel > caps.fuel)
-        or (@participants[Int(Role.crew)].prepared.has(id) and amendment.minutes > caps.duty))
-  }
-}
-
-spec fn Cluster.allows_caps(self, name: Name, caps: Caps) -> Bool {
-  (every node in @participants { node.flights.has(name) })
-    and every id: Name { not @clashes_with(id, name, caps) }
-}
-
-// Caps that clash with no amendment still cover all that the old ones had to.
-proof fn new_caps_are_safe(before: Cluster, after: [Participant; 3], name: Name, caps: Caps) {
-  require every at, node in before.participants { has_new_caps(node, after[at], name, caps) }
-  require every id: Name { not before.clashes_with(id, name, caps) }
-
-  claim every id, record in before.coord.records {
-    if record.decision == :commit and not is_replaced(record.amendment.value, after) {
-      is_flyable(record.amendment.value, after)
-    }
-  } by {
-    prove not before.clashes_with(id, name, caps)
-    prove is_replaced(record.amendment.value, after)
-      == is_replaced(record.amendment.value, before.participants)
-  }
-
-  claim every node in after {
-    has_checked_promises(node, before.coord, before.network.is_down(:coord), after)
-  }
-
-  prove every id: Name {
-    is_doomed(id, before.coord, after) == is_doomed(id, before.coord, before.participants)
-  }
-
-  prove every node in before.participants {
-    every id, amendment in node.prepared {
-      not before.clashes_with(id, name, caps)
-        and before.coord.records.get(id)?.amendment == amendment
-        and not is_replaced(amendment.value, before.participants)
-    }
-  }
-}
-
-// A message changes no cap, and revives no amendment that's doomed or replaced.
-proof fn message_keeps_caps_met(before: Cluster, after: [Participant; 3]) {
-  require keeps_set_ups(before.participants, after)
-  require every at, node in before.participants {
-    every id: Name {
-      if node.has_vetoed(id) { after[at].has_vetoed(id) }
-    }
-  }
-
-  claim every id: Name {
-    if is_doomed(id, before.coord, before.participants) { is_doomed(id, before.coord, after) }
-  }
-
-  claim every _, record in before.coord.records {
-    if record.decision == :commit and not is_replaced(record.amendment.value, after) {
-      is_flyable(record.amendment.value, after)
-    }
-  }
-}
-
-// Whether any new flight is just what the event set up.
-spec fn flights_as_set_up(before: [Participant; 3], after: [Participant; 3], event: Event) -> Bool {
-  every at, node in after {
-    every name, flight in node.flights {
-      before[at].flights.has(name)
-        or (event is :flight(named, given) and named == name and given == flight)
-    }
-  }
-}
-
 // An event is refused before it has changed anything.
 type Refusal = exists | down | up | conflict | unknown | missing | unflyable
 
@@ -255,7 +91,7 @@ pub fn Cluster.new() -> Cluster {
 // Returns the lines to print.
 pub fn Cluster.apply(edit self, event: Event) -> List<Text> {
   // P5. A prepared amendment stays prepared, with its lock, until its decision is delivered there.
-  claim stays_prepared(old @participants, @participants, (old self).delivered_by(event))
+  claim stays_prepared(old @participants, @participants, delivered_by(old self, event))
 
   // So P8's "then or later" follows from the type's claim.
   claim keeps_outcomes(old @participants, @participants)
@@ -276,19 +112,19 @@ pub fn Cluster.apply(edit self, event: Event) -> List<Text> {
 
   // R15 and R16 refuse no more than they have to.
   claim if event is :caps(name, caps) {
-    (result == [output.caps_line(name, caps)]) == (old self).allows_caps(name, caps)
+    (result == [output.caps_line(name, caps)]) == allows_caps(old self, name, caps)
   }
 
   @attempt(event) catch refusal { ["refused {refusal.name}"] }
 }
 
 fn Cluster.attempt(edit self, event: Event) -> List<Text> {
-  claim stays_prepared(old @participants, @participants, (old self).delivered_by(event))
+  claim stays_prepared(old @participants, @participants, delivered_by(old self, event))
   claim keeps_outcomes(old @participants, @participants)
   claim records_as_proposed(old @coord, @coord, event)
   claim flights_as_set_up(old @participants, @participants, event)
   claim event is :caps(_, _) or keeps_set_ups(old @participants, @participants)
-  claim if event is :caps(name, caps) { succeeds == (old self).allows_caps(name, caps) }
+  claim if event is :caps(name, caps) { succeeds == allows_caps(old self, name, caps) }
   claim if event is :caps(name, caps) {
     if succeeds {
       result == [output.caps_line(name, caps)] and sets_only_caps(old self, self, name, caps)
@@ -352,7 +188,7 @@ fn Cluster.set_caps(edit self, name: Name, caps: Caps) -> Text {
     identical(self, old self)
   }
 
-  claim succeeds == (old self).allows_caps(name, caps)
+  claim succeeds == allows_caps(old self, name, caps)
 
   // Caps that don't go down are never refused.
   claim if (old self).has_flight(name) and every node in old @participants {
@@ -364,13 +200,13 @@ fn Cluster.set_caps(edit self, name: Name, caps: Caps) -> Text {
   if not @has_flight(name) { fail Refusal.unknown }
   if Role.all.any(role => @needs_more(role, name, caps)) { fail Refusal.unflyable }
 
-  prove every id: Name { not @clashes_with(id, name, caps) } by {
-    prove if @clashes_with(id, name, caps) and @coord.records[id].decision == :commit {
+  prove every id: Name { not clashes_with(self, id, name, caps) } by {
+    prove if clashes_with(self, id, name, caps) and @coord.records[id].decision == :commit {
       every node in @participants { node.promised.has(id) and node.states.get(id) != :aborted }
     }
 
     // A commit that's active anywhere, and not yet replaced, is flown somewhere.
-    prove if @clashes_with(id, name, caps) {
+    prove if clashes_with(self, id, name, caps) {
       every node in @participants { node.states.get(id) != :active }
     }
   }
@@ -395,14 +231,14 @@ fn Cluster.set_caps(edit self, name: Name, caps: Caps) -> Text {
 // has passed. It can't take back a yes, and nobody else checks its cap.
 fn Cluster.needs_more(self, role: Role, name: Name, caps: Caps) -> Bool {
   claim if result {
-    any id: Name { @clashes_with(id, name, caps) }
+    any id: Name { clashes_with(self, id, name, caps) }
   }
 
   node = @participants[Int(role)]
   flight = node.flights[name]
   if flight.fuel > caps.fuel or flight.minutes > caps.duty {
     prove every id: Name {
-      if is_source(@coord, id, name, flight) { @clashes_with(id, name, caps) }
+      if is_source(@coord, id, name, flight) { clashes_with(self, id, name, caps) }
     }
 
     return true
@@ -415,7 +251,7 @@ fn Cluster.needs_more(self, role: Role, name: Name, caps: Caps) -> Bool {
     :crew => node.prepared[id].minutes > caps.duty
   }
 
-  prove if is_over and not @is_lost(id) { @clashes_with(id, name, caps) }
+  prove if is_over and not @is_lost(id) { clashes_with(self, id, name, caps) }
   is_over and not @is_lost(id)
 }
 
@@ -444,7 +280,7 @@ fn Cluster.propose(edit self, amendment: Amendment) -> List<Text> {
 
 // R3.
 fn Cluster.deliver(edit self, number: MessageNumber) -> List<Text> {
-  claim stays_prepared(old @participants, @participants, (old self).delivered_by(:deliver(number)))
+  claim stays_prepared(old @participants, @participants, delivered_by(old self, :deliver(number)))
   claim keeps_outcomes(old @participants, @participants)
   claim flights_as_set_up(old @participants, @participants, :deliver(number))
   claim keeps_set_ups(old @participants, @participants)

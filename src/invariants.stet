@@ -1,7 +1,10 @@
-// The facts that carry the cluster's promises from one event to the next. Only proofs use these.
+// The facts that carry the cluster's promises from one event to the next, and the lemmas that keep
+// them true. Only proofs use these.
+import ./cluster { Cluster }
 import ./coordinator { Coordinator }
-import ./participant { Participant, keeps_flights, keeps_states }
-import ./protocol { Decision, Effect, Message, Name }
+import ./participant { Participant, has_new_caps, keeps_flights, keeps_states }
+import ./promises { clashes_with, is_flyable, is_replaced, keeps_set_ups }
+import ./protocol { Caps, Decision, Effect, Message, Name }
 
 // Whether the amendment can never be committed. After a veto, the coordinator may still have it
 // open and hold the yes of a participant that has since followed a peer's abort.
@@ -116,5 +119,57 @@ pub spec fn are_safe_to_send(
 ) -> Bool {
   every effect in effects {
     if effect is :sent(message) { is_safe_to_deliver(message, coord, nodes) }
+  }
+}
+
+// Caps that clash with no amendment still cover all that the old ones had to.
+pub proof fn new_caps_are_safe(before: Cluster, after: [Participant; 3], name: Name, caps: Caps) {
+  require every at, node in before.participants { has_new_caps(node, after[at], name, caps) }
+  require every id: Name { not clashes_with(before, id, name, caps) }
+
+  claim every id, record in before.coord.records {
+    if record.decision == :commit and not is_replaced(record.amendment.value, after) {
+      is_flyable(record.amendment.value, after)
+    }
+  } by {
+    prove not clashes_with(before, id, name, caps)
+    prove is_replaced(record.amendment.value, after)
+      == is_replaced(record.amendment.value, before.participants)
+  }
+
+  claim every node in after {
+    has_checked_promises(node, before.coord, before.network.is_down(:coord), after)
+  }
+
+  prove every id: Name {
+    is_doomed(id, before.coord, after) == is_doomed(id, before.coord, before.participants)
+  }
+
+  prove every node in before.participants {
+    every id, amendment in node.prepared {
+      not clashes_with(before, id, name, caps)
+        and before.coord.records.get(id)?.amendment == amendment
+        and not is_replaced(amendment.value, before.participants)
+    }
+  }
+}
+
+// A message changes no cap, and revives no amendment that's doomed or replaced.
+pub proof fn message_keeps_caps_met(before: Cluster, after: [Participant; 3]) {
+  require keeps_set_ups(before.participants, after)
+  require every at, node in before.participants {
+    every id: Name {
+      if node.has_vetoed(id) { after[at].has_vetoed(id) }
+    }
+  }
+
+  claim every id: Name {
+    if is_doomed(id, before.coord, before.participants) { is_doomed(id, before.coord, after) }
+  }
+
+  claim every _, record in before.coord.records {
+    if record.decision == :commit and not is_replaced(record.amendment.value, after) {
+      is_flyable(record.amendment.value, after)
+    }
   }
 }
