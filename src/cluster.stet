@@ -2,8 +2,9 @@
 import ./coordinator { Coordinator }
 import ./events { Event, MessageNumber }
 import ./invariants {
-  are_safe_to_send, can_catch_up, has_applied_active, has_checked_promises, is_in_step, is_doomed,
-  is_safe_to_deliver, message_keeps_caps_met, message_keeps_routes, new_caps_are_safe,
+  are_safe_to_send, can_catch_up, clashes_are_flown_or_prepared, has_applied_active,
+  has_checked_promises, is_in_step, is_doomed, is_safe_to_deliver, message_keeps_caps_met,
+  message_keeps_routes, new_caps_are_safe,
 }
 import ./network { Network }
 import ./output
@@ -115,24 +116,6 @@ pub fn Cluster.apply(edit self, event: Event) -> List<Text> {
     (result == [output.caps_line(name, caps)]) == allows_caps(old self, name, caps)
   }
 
-  @attempt(event) catch refusal { ["refused {refusal.name}"] }
-}
-
-fn Cluster.attempt(edit self, event: Event) -> List<Text> {
-  claim stays_prepared(old @participants, @participants, delivered_by(old self, event))
-  claim keeps_outcomes(old @participants, @participants)
-  claim records_as_proposed(old @coord, @coord, event)
-  claim flights_as_set_up(old @participants, @participants, event)
-  claim event is :caps(_, _) or keeps_set_ups(old @participants, @participants)
-  claim if event is :caps(name, caps) { succeeds == allows_caps(old self, name, caps) }
-  claim if event is :caps(name, caps) {
-    if succeeds {
-      result == [output.caps_line(name, caps)] and sets_only_caps(old self, self, name, caps)
-    } else {
-      identical(self, old self)
-    }
-  }
-
   match event {
     :flight(name, flight) => [@add_flight(name, flight)]
     :propose(amendment) => @propose(amendment)
@@ -152,6 +135,8 @@ fn Cluster.attempt(edit self, event: Event) -> List<Text> {
     :show(node) => @show(node)
     :consult(role) => @consult(role)
     :caps(name, caps) => [@set_caps(name, caps)]
+  } catch refusal {
+    ["refused {refusal.name}"]
   }
 }
 
@@ -198,18 +183,7 @@ fn Cluster.set_caps(edit self, name: Name, caps: Caps) -> Text {
   }
 
   if not @has_flight(name) { fail Refusal.unknown }
-  if Role.all.any(role => @needs_more(role, name, caps)) { fail Refusal.unflyable }
-
-  prove every id: Name { not clashes_with(self, id, name, caps) } by {
-    prove if clashes_with(self, id, name, caps) and @coord.records[id].decision == :commit {
-      every node in @participants { node.promised.has(id) and node.states.get(id) != :aborted }
-    }
-
-    // A commit that's active anywhere, and not yet replaced, is flown somewhere.
-    prove if clashes_with(self, id, name, caps) {
-      every node in @participants { node.states.get(id) != :active }
-    }
-  }
+  if @are_too_low(name, caps) { fail Refusal.unflyable }
 
   for at, edit node in @participants {
     invariant every i, before in old @participants {
@@ -227,35 +201,34 @@ fn Cluster.set_caps(edit self, name: Name, caps: Caps) -> Text {
   output.caps_line(name, caps)
 }
 
-// R16. Whether these caps are too low for the route that this participant flies, or for one that it
-// has passed. It can't take back a yes, and nobody else checks its cap.
-fn Cluster.needs_more(self, role: Role, name: Name, caps: Caps) -> Bool {
-  claim if result {
-    any id: Name { clashes_with(self, id, name, caps) }
-  }
+// R16.
+fn Cluster.are_too_low(self, name: Name, caps: Caps) -> Bool {
+  proved require @has_flight(name)
+  claim result == any id: Name { clashes_with(self, id, name, caps) }
 
-  node = @participants[Int(role)]
+  proof clashes_are_flown_or_prepared(self, name, caps)
+  @participants.any(node => @holds_up(node, name, caps))
+}
+
+// Whether this participant flies a route that's over these caps, or has said yes to one that's over
+// the cap that it checks. It can't take back a yes, and nobody else checks its cap.
+fn Cluster.holds_up(self, node: Participant, name: Name, caps: Caps) -> Bool {
   flight = node.flights[name]
-  if flight.fuel > caps.fuel or flight.minutes > caps.duty {
-    prove every id: Name {
-      if is_source(@coord, id, name, flight) { clashes_with(self, id, name, caps) }
-    }
-
-    return true
-  }
+  if flight.fuel > caps.fuel or flight.minutes > caps.duty { return true }
 
   id = flight.lock else return false
-  is_over = match role {
+  is_over = match node.role {
     :dispatch => false
     :fuel => node.prepared[id].fuel > caps.fuel
     :crew => node.prepared[id].minutes > caps.duty
   }
 
-  prove if is_over and not @is_lost(id) { clashes_with(self, id, name, caps) }
   is_over and not @is_lost(id)
 }
 
-// Whether the amendment is aborted somewhere, or will be when the coordinator restarts.
+// R16's "lost": the amendment is aborted somewhere, or will be when the coordinator restarts. The
+// proofs' `is_doomed` is just the first half, since it has to stay true through every event, and a
+// coordinator doesn't stay down.
 fn Cluster.is_lost(self, id: Name) -> Bool {
   match @coord.records[id].decision {
     some(decision) => decision == :abort

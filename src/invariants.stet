@@ -3,7 +3,7 @@
 import ./cluster { Cluster }
 import ./coordinator { Coordinator }
 import ./participant { Participant, has_new_caps, keeps_flights, keeps_states }
-import ./promises { clashes_with, is_flyable, is_replaced, keeps_set_ups }
+import ./promises { clashes_with, is_flyable, is_replaced, is_source, keeps_set_ups }
 import ./protocol { Caps, Decision, Effect, Message, Name }
 
 // Whether the amendment can never be committed. After a veto, the coordinator may still have it
@@ -119,6 +119,44 @@ pub spec fn are_safe_to_send(
 ) -> Bool {
   every effect in effects {
     if effect is :sent(message) { is_safe_to_deliver(message, coord, nodes) }
+  }
+}
+
+// So R16 only has to look at each participant's route and lock, and not at the whole history.
+pub proof fn clashes_are_flown_or_prepared(cluster: Cluster, name: Name, caps: Caps) {
+  require every node in cluster.participants { node.flights.has(name) }
+
+  spec is_flown_over = any node in cluster.participants {
+    node.flights[name].fuel > caps.fuel or node.flights[name].minutes > caps.duty
+  }
+
+  claim if is_flown_over {
+    any id: Name { clashes_with(cluster, id, name, caps) }
+  } by {
+    prove every node in cluster.participants {
+      every id: Name {
+        flight = node.flights[name]
+        if is_source(cluster.coord, id, name, flight)
+            and (flight.fuel > caps.fuel or flight.minutes > caps.duty) {
+          clashes_with(cluster, id, name, caps)
+        }
+      }
+    }
+  }
+
+  claim every id: Name {
+    if not is_flown_over
+        and clashes_with(cluster, id, name, caps)
+        and cluster.coord.records[id].decision == :commit {
+      every node in cluster.participants { node.flights[name].lock == id }
+    }
+  } by {
+    prove every node in cluster.participants {
+      node.promised.has(id) and node.states.get(id) != :aborted
+    }
+
+    // A commit that's active anywhere, and not yet replaced, is flown somewhere.
+    prove every node in cluster.participants { node.states.get(id) != :active }
   }
 }
 
