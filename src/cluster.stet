@@ -4,7 +4,7 @@ import ./events { Event, MessageNumber }
 import ./invariants {
   are_safe_to_send, can_catch_up, clashes_are_flown_or_prepared, has_applied_active,
   has_checked_promises, is_in_step, is_doomed, is_safe_to_deliver, message_keeps_caps_met,
-  message_keeps_routes, new_caps_are_safe,
+  message_keeps_routes, new_caps_are_safe, reply_keeps_caps_met, same_revision_is_same_route,
 }
 import ./network { Network }
 import ./output
@@ -13,7 +13,7 @@ import ./promises {
   allows_caps, clashes_with, delivered_by, flights_as_set_up, is_flyable, is_replaced, is_source,
   keeps_outcomes, keeps_set_ups, records_as_proposed, sets_only_caps, stays_prepared,
 }
-import ./protocol { Amendment, Caps, Effect, Name, NewFlight, Node, Remark, Request, Role }
+import ./protocol { Amendment, Caps, Effect, Message, Name, NewFlight, Node, Role }
 
 pub type Cluster {
   pub readonly coord: Coordinator,
@@ -262,71 +262,45 @@ fn Cluster.deliver(edit self, number: MessageNumber) -> List<Text> {
   if @network.is_blocked(message) { return ["blocked {number}"] }
 
   effects = match message {
-    :request(role, request) => @pass_request(role, request)
     :reply(role, id, reply) => @coord.receive(role, id, reply)
-    :remark(sender, role, id, remark) => @pass_remark(sender, role, id, remark)
+    :request(role, _) | :remark(_, role, _, _) => @pass_to_participant(role, message)
   }
 
-  // What has just been committed is prepared everywhere, so it's within the caps.
-  prove every id, record in @coord.records {
-    if record.decision == :commit and (old @coord).records.get(id)?.decision != :commit {
-      not is_doomed(id, @coord, @participants)
-        and every node in @participants { node.prepared.get(id) == record.amendment }
-    }
+  if message is :reply(_, _, _) {
+    proof reply_keeps_caps_met(old self, @coord)
   }
 
   if effects.is_empty() { ["ignored {number}"] } else { @carry_out(effects) }
 }
 
-// This and pass_remark are functions so that they can have claims. Unless both are `inline`, every
-// message is copied as it's delivered, and a run takes up to 7% more instructions.
-inline fn Cluster.pass_request(edit self, role: Role, request: Request) -> List<Effect> {
-  proved require @coord.stands_by(:request(role, request))
-  claim stays_prepared(old @participants, @participants, :request(role, request))
+// This is a function so that it can have claims. Unless it's `inline`, every message is copied as
+// it's delivered, and a run takes up to a tenth more instructions.
+inline fn Cluster.pass_to_participant(edit self, role: Role, message: Message) -> List<Effect> {
+  proved require message.receiver() == :participant(role)
+  proved require is_safe_to_deliver(message, @coord, @participants)
+  claim stays_prepared(old @participants, @participants, message)
   claim keeps_outcomes(old @participants, @participants)
   claim keeps_set_ups(old @participants, @participants)
   claim are_safe_to_send(result, @coord, @participants)
 
   spec before = @participants[Int(role)]
-  effects = @participants[Int(role)].receive(request)
-  spec after = @participants[Int(role)]
-  proof message_keeps_caps_met(old self, @participants)
-  prove has_applied_active(after, @coord)
-  prove every other in old @participants {
-    every name: Name {
-      can_catch_up(after, other, name) and can_catch_up(other, after, name)
-    }
-  } by {
-    message_keeps_routes(before, after, request.id(), request.told_decision(), other, @coord, name)
+  effects = match message {
+    :request(_, request) => @participants[Int(role)].receive_from_coordinator(request)
+    :remark(sender, _, id, remark) => @participants[Int(role)].receive_from_peer(sender, id, remark)
+    :reply(_, _, _) => never
   }
 
-  effects
-}
-
-inline fn Cluster.pass_remark(
-  edit self,
-  sender: Role,
-  role: Role,
-  id: Name,
-  remark: Remark,
-) -> List<Effect> {
-  proved require is_safe_to_deliver(:remark(sender, role, id, remark), @coord, @participants)
-  claim stays_prepared(old @participants, @participants, :remark(sender, role, id, remark))
-  claim keeps_outcomes(old @participants, @participants)
-  claim keeps_set_ups(old @participants, @participants)
-  claim are_safe_to_send(result, @coord, @participants)
-
-  spec before = @participants[Int(role)]
-  effects = @participants[Int(role)].hear(sender, id, remark)
   spec after = @participants[Int(role)]
+  spec id = message.id()
+  spec told = message.told_decision()
 
-  // An abort here is an earlier one, or follows a peer's, or is a veto that the ask drew.
+  // An abort here is an earlier one, or follows the sender's, or is a veto that the message drew.
   prove if after.states.get(id) == :aborted { is_doomed(id, @coord, @participants) }
 
   // What's still prepared has its lock, by Participant's own claims.
   prove every held, amendment in before.prepared {
     (after.prepared.get(held) == amendment and after.flights.get(amendment.flight)?.lock == held)
-      or (remark is :decision(_) and held == id)
+      or (told is not none and held == id)
   }
 
   proof message_keeps_caps_met(old self, @participants)
@@ -336,9 +310,10 @@ inline fn Cluster.pass_remark(
       can_catch_up(after, other, name) and can_catch_up(other, after, name)
     }
   } by {
-    message_keeps_routes(before, after, id, remark.told_decision(), other, @coord, name)
+    message_keeps_routes(before, after, id, told, other, @coord, name)
   }
 
+  proof same_revision_is_same_route(@participants)
   effects
 }
 

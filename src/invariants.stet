@@ -1,10 +1,10 @@
 // The facts that carry the cluster's promises from one event to the next, and the lemmas that keep
 // them true. Only proofs use these.
 import ./cluster { Cluster }
-import ./coordinator { Coordinator }
+import ./coordinator { Coordinator, keeps_records }
 import ./participant { Participant, has_new_caps, keeps_flights, keeps_states }
 import ./promises { clashes_with, is_flyable, is_replaced, is_source, keeps_set_ups }
-import ./protocol { Caps, Decision, Effect, Message, Name }
+import ./protocol { Caps, Decision, Effect, Message, Name, Role }
 
 // Whether the amendment can never be committed. After a veto, the coordinator may still have it
 // open and hold the yes of a participant that has since followed a peer's abort.
@@ -50,6 +50,24 @@ pub spec fn can_catch_up(node: Participant, other: Participant, name: Name) -> B
   theirs.revision == ours.revision + 1
     and other.states.get(id) == :active
     and node.prepared.get(id)?.route == theirs.route
+}
+
+// P7.
+pub proof fn same_revision_is_same_route(nodes: [Participant; 3]) {
+  require every node in nodes {
+    every other in nodes {
+      every name: Name { can_catch_up(node, other, name) }
+    }
+  }
+
+  claim every node in nodes {
+    every other in nodes {
+      every name, ours in node.flights {
+        other.flights.get(name) is some(theirs)
+          and (theirs.revision != ours.revision or theirs.route == ours.route)
+      }
+    }
+  }
 }
 
 // A commit is the hard case. `other` said yes too, so it has either prepared the same amendment or
@@ -209,5 +227,32 @@ pub proof fn message_keeps_caps_met(before: Cluster, after: [Participant; 3]) {
     if record.decision == :commit and not is_replaced(record.amendment.value, after) {
       is_flyable(record.amendment.value, after)
     }
+  }
+}
+
+// What a reply has just committed is prepared everywhere and isn't doomed, so it's within the caps.
+pub proof fn reply_keeps_caps_met(before: Cluster, after: Coordinator) {
+  spec nodes = before.participants
+
+  require not before.network.is_down(:coord)
+  require keeps_records(before.coord, after)
+  require every node in nodes { is_in_step(node, after) }
+
+  claim every id, record in after.records {
+    if record.decision == :commit and not is_replaced(record.amendment.value, nodes) {
+      is_flyable(record.amendment.value, nodes)
+    }
+  } by {
+    prove if before.coord.records.get(id)?.decision != :commit {
+      not is_doomed(id, before.coord, nodes)
+        and every node in nodes { node.prepared.get(id) == record.amendment }
+    }
+
+    prove if before.coord.records.get(id)?.decision != :commit {
+      nodes[Int(Role.fuel)].prepared.get(id) == record.amendment
+        and nodes[Int(Role.crew)].prepared.get(id) == record.amendment
+    }
+
+    cases before.coord.records.get(id)?.decision == :commit
   }
 }

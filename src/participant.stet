@@ -114,6 +114,9 @@ pub spec fn has_new_caps(before: Participant, after: Participant, name: Name, ca
     }
 }
 
+// What came of a commit or an abort that a participant was given.
+type Receipt = followed(Change) | already_followed | not_followed
+
 pub fn Participant.new(role: Role) -> Participant { Participant { role } }
 
 pub fn Participant.add_flight(edit self, name: Name, flight: NewFlight) {
@@ -131,7 +134,7 @@ pub fn Participant.set_caps(edit self, name: Name, caps: Caps) {
 }
 
 // Returns no effects if the request is ignored.
-pub fn Participant.receive(edit self, request: Request) -> List<Effect> {
+pub fn Participant.receive_from_coordinator(edit self, request: Request) -> List<Effect> {
   claim keeps_states(old self, self, request.id(), request.told_decision())
   claim keeps_flights(old self, self, request.id(), request.told_decision())
   claim keeps_promises(old self, self)
@@ -177,13 +180,18 @@ pub fn Participant.receive(edit self, request: Request) -> List<Effect> {
   }
 
   match request {
-    :prepare(amendment) => @receive_prepare(amendment)
-    :decision(id, decision) => @receive_decision(id, decision)
+    :prepare(amendment) => @answer_prepare(amendment)
+    :decision(id, decision) => @follow_coordinator(id, decision)
   }
 }
 
-// Takes a peer's remark. Returns no effects if it's ignored.
-pub fn Participant.hear(edit self, sender: Role, id: Name, remark: Remark) -> List<Effect> {
+// Returns no effects if the remark is ignored.
+pub fn Participant.receive_from_peer(
+  edit self,
+  sender: Role,
+  id: Name,
+  remark: Remark,
+) -> List<Effect> {
   claim keeps_states(old self, self, id, remark.told_decision())
   claim keeps_flights(old self, self, id, remark.told_decision())
 
@@ -222,7 +230,7 @@ pub fn Participant.hear(edit self, sender: Role, id: Name, remark: Remark) -> Li
   }
 
   match remark {
-    :ask => @answer(sender, id)
+    :ask => @answer_ask(sender, id)
     :decision(decision) => @follow_peer(sender, id, decision)
     :unsure => if @prepared.has(id) { [:waiting(@role, id, sender)] } else { [] }
   }
@@ -233,7 +241,7 @@ pub fn Participant.tick(self) -> List<Effect> {
   claim every effect in result { effect is :sent(:reply(_, _, :query)) }
   claim every effect in result { effect is :sent(message) and @stands_by(message) }
 
-  @prepared.keys().sorted().map(id => @send(id, :query))
+  @prepared.keys().sorted().map(id => @send_to_coordinator(id, :query))
 }
 
 // Asks both peers about each prepared amendment (R11).
@@ -241,14 +249,14 @@ pub fn Participant.consult(self) -> List<Effect> {
   claim every effect in result { effect is :sent(message) and @stands_by(message) }
 
   peers = Role.all.filter(role => role != @role)
-  @prepared.keys().sorted().flat_map(id => peers.map(peer => @tell(peer, id, :ask)))
+  @prepared.keys().sorted().flat_map(id => peers.map(peer => @send_to_peer(peer, id, :ask)))
 }
 
 // R4.
-fn Participant.receive_prepare(edit self, amendment: Frozen<Amendment>) -> List<Effect> {
+fn Participant.answer_prepare(edit self, amendment: Frozen<Amendment>) -> List<Effect> {
   match @states.get(amendment.id) {
-    some(:prepared) => [@send(amendment.id, :vote(:yes))]
-    some(:aborted) => [@send(amendment.id, :vote(:no))]
+    some(:prepared) => [@send_to_coordinator(amendment.id, :vote(:yes))]
+    some(:aborted) => [@send_to_coordinator(amendment.id, :vote(:no))]
     some(:active) => []
     none => @vote_on(amendment)
   }
@@ -265,46 +273,54 @@ fn Participant.vote_on(edit self, amendment: Frozen<Amendment>) -> List<Effect> 
   @states[id] = :prepared
   @prepared[id] = amendment
   @promised = proof_only(@promised + [id])
-  [@changed(id, :prepared), @send(id, :vote(:yes))]
-}
-
-// R7.
-fn Participant.receive_decision(edit self, id: Name, decision: Decision) -> List<Effect> {
-  before: ParticipantState? = @states.get(id)
-  after = rules.state_after(before, decision) else return []
-  change: Change = match (decision, after) {
-    (:commit, :active) => :active
-    (:abort, :aborted) => :aborted(:decision)
-    else => return []  // A decision that wasn't followed isn't acknowledged.
-  }
-
-  if before == after { return [@send(id, :ack)] }
-
-  @settle(id, after)
-  [@changed(id, change), @send(id, :ack)]
+  [@changed(id, :prepared), @send_to_coordinator(id, :vote(:yes))]
 }
 
 // R12.
-fn Participant.answer(edit self, asker: Role, id: Name) -> List<Effect> {
+fn Participant.answer_ask(edit self, asker: Role, id: Name) -> List<Effect> {
   match @states.get(id) {
-    some(:active) => [@tell(asker, id, :decision(:commit))]
-    some(:aborted) => [@tell(asker, id, :decision(:abort))]
-    some(:prepared) => [@tell(asker, id, :unsure)]
-    none => @refuse(id, :asked) + [@tell(asker, id, :decision(:abort))]
+    some(:active) => [@send_to_peer(asker, id, :decision(:commit))]
+    some(:aborted) => [@send_to_peer(asker, id, :decision(:abort))]
+    some(:prepared) => [@send_to_peer(asker, id, :unsure)]
+    none => @refuse(id, :asked) + [@send_to_peer(asker, id, :decision(:abort))]
+  }
+}
+
+// R7.
+fn Participant.follow_coordinator(edit self, id: Name, decision: Decision) -> List<Effect> {
+  match @follow(id, decision, :decision) {
+    :followed(change) => [@changed(id, change), @send_to_coordinator(id, :ack)]
+    :already_followed => [@send_to_coordinator(id, :ack)]
+    :not_followed => []
   }
 }
 
 // R13.
 fn Participant.follow_peer(edit self, sender: Role, id: Name, decision: Decision) -> List<Effect> {
+  match @follow(id, decision, :peer) {
+    :followed(change) => [
+      @changed(id, change),
+      @send_to_peer(@other_peer(sender), id, :decision(decision)),
+    ]
+    :already_followed | :not_followed => []
+  }
+}
+
+// Gives a decision its effect, whoever sent it. `reason` is the one to report for an abort.
+// It's `inline` so that no Receipt is built at run time.
+inline fn Participant.follow(edit self, id: Name, decision: Decision, reason: Reason) -> Receipt {
   before: ParticipantState? = @states.get(id)
-  after = rules.state_after(before, decision) else return []
-  if before == after { return [] }
+  after = rules.state_after(before, decision) else return :not_followed
+  change: Change = match (decision, after) {
+    (:commit, :active) => :active
+    (:abort, :aborted) => :aborted(reason)
+    else => return :not_followed
+  }
+
+  if before == after { return :already_followed }
 
   @settle(id, after)
-  change: Change = if after == :active { :active } else { :aborted(:peer) }
-  third = Role.all.first_where(role => role != @role and role != sender)
-    else panic("there are three participants")
-  [@changed(id, change), @tell(third, id, :decision(decision))]
+  :followed(change)
 }
 
 // Votes no on an amendment that has no state, so that it can never get this participant's yes.
@@ -312,7 +328,7 @@ fn Participant.refuse(edit self, id: Name, reason: Reason) -> List<Effect> {
   proved require not @states.has(id)
 
   @states[id] = :aborted
-  [@changed(id, :aborted(reason)), @send(id, :vote(:no))]
+  [@changed(id, :aborted(reason)), @send_to_coordinator(id, :vote(:no))]
 }
 
 // Records an outcome. A prepared amendment frees its lock, and amends its flight if it's active.
@@ -332,12 +348,19 @@ fn Participant.settle(edit self, id: Name, outcome: ParticipantState) {
   }
 }
 
+fn Participant.other_peer(self, peer: Role) -> Role {
+  Role.all.first_where(role => role != @role and role != peer)
+    else panic("there are three participants")
+}
+
 fn Participant.changed(self, id: Name, change: Change) -> Effect {
   :changed(:participant(@role), id, change)
 }
 
-fn Participant.send(self, id: Name, reply: Reply) -> Effect { :sent(:reply(@role, id, reply)) }
+fn Participant.send_to_coordinator(self, id: Name, reply: Reply) -> Effect {
+  :sent(:reply(@role, id, reply))
+}
 
-fn Participant.tell(self, peer: Role, id: Name, remark: Remark) -> Effect {
+fn Participant.send_to_peer(self, peer: Role, id: Name, remark: Remark) -> Effect {
   :sent(:remark(@role, peer, id, remark))
 }

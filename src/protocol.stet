@@ -119,6 +119,21 @@ pub spec fn Remark.told_decision(self) -> Decision? {
   if self is :decision(decision) { decision } else { none }
 }
 
+pub spec fn Message.id(self) -> Name {
+  match self {
+    :request(_, request) => request.id()
+    :reply(_, id, _) | :remark(_, _, id, _) => id
+  }
+}
+
+pub spec fn Message.told_decision(self) -> Decision? {
+  match self {
+    :request(_, request) => request.told_decision()
+    :remark(_, _, _, remark) => remark.told_decision()
+    :reply(_, _, _) => none
+  }
+}
+
 pub fn Message.sender(self) -> Node {
   match self {
     :request(_, _) => :coord
