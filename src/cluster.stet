@@ -14,6 +14,7 @@ import ./promises {
   keeps_outcomes, keeps_set_ups, records_as_proposed, sets_only_caps, stays_prepared,
 }
 import ./protocol { Amendment, Caps, Effect, Message, Name, NewFlight, Node, Role }
+import ./rules
 
 pub type Cluster {
   pub readonly coord: Coordinator,
@@ -49,8 +50,7 @@ pub type Cluster {
   // now, until nobody flies by it any more.
   claim every node in @participants {
     every name, flight in node.flights {
-      (flight.revision == 1 and flight.fuel == 0 and flight.minutes == 0)
-        or any id: Name { is_source(@coord, id, name, flight) }
+      flight.revision == 1 or any id: Name { is_source(@coord, id, name, flight) }
     }
   }
   claim every _, record in @coord.records {
@@ -148,6 +148,7 @@ fn Cluster.add_flight(edit self, name: Name, flight: NewFlight) -> Text {
   claim stays_prepared(old @participants, @participants, none)
   claim keeps_outcomes(old @participants, @participants)
   claim flights_as_set_up(old @participants, @participants, :flight(name, flight))
+  claim keeps_set_ups(old @participants, @participants)
 
   if @has_flight(name) { fail Refusal.exists }
 
@@ -177,7 +178,8 @@ fn Cluster.set_caps(edit self, name: Name, caps: Caps) -> Text {
 
   // Caps that don't go down are never refused.
   claim if (old self).has_flight(name) and every node in old @participants {
-    node.flights[name].fuel_cap <= caps.fuel and node.flights[name].duty_cap <= caps.duty
+    was = node.flights[name].caps
+    was.max_fuel <= caps.max_fuel and was.max_minutes <= caps.max_minutes
   } {
     succeeds
   }
@@ -214,16 +216,10 @@ fn Cluster.are_too_low(self, name: Name, caps: Caps) -> Bool {
 // the cap that it checks. It can't take back a yes, and nobody else checks its cap.
 fn Cluster.holds_up(self, node: Participant, name: Name, caps: Caps) -> Bool {
   flight = node.flights[name]
-  if flight.fuel > caps.fuel or flight.minutes > caps.duty { return true }
+  if flight.figures is some(flown) and rules.is_over_either_cap(flown, caps) { return true }
 
   id = flight.lock else return false
-  is_over = match node.role {
-    :dispatch => false
-    :fuel => node.prepared[id].fuel > caps.fuel
-    :crew => node.prepared[id].minutes > caps.duty
-  }
-
-  is_over and not @is_lost(id)
+  rules.is_over_own_cap(node.role, node.prepared[id].figures, caps) and not @is_lost(id)
 }
 
 // R16's "lost": the amendment is aborted somewhere, or will be when the coordinator restarts. The

@@ -1,5 +1,13 @@
+import ./protocol { Figures }
+
 fn amendment(id: Name) -> Amendment {
-  Amendment { id, flight: "BA1", base: 1, route: "AA-CC", fuel: 90, minutes: 50 }
+  Amendment {
+    id,
+    flight: "BA1",
+    base: 1,
+    route: "AA-CC",
+    figures: Figures { fuel: 90, minutes: 50 },
+  }
 }
 
 fn with_open(ids: [Name]) -> Coordinator {

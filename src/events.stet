@@ -1,5 +1,7 @@
 // The driver's events, and how each is read from a line of input.
-import ./protocol { Amendment, Amount, Base, Caps, Flight, Name, NewFlight, Node, Role, Route }
+import ./protocol {
+  Amendment, Amount, Base, Caps, Figures, Flight, Name, NewFlight, Node, Role, Route,
+}
 
 const max_field_size = protocol.max_route_size  // No other field can be as long as a route.
 
@@ -64,16 +66,14 @@ fn parse_fields(word: Word, fields: [Str]) -> Event? {
   match word {
     :flight => :flight(try Name.of(fields[0]), Flight {
       route: try Route.of(fields[1]),
-      fuel_cap: try Amount.of(try parse_number(fields[2])),
-      duty_cap: try Amount.of(try parse_number(fields[3])),
+      caps: try parse_caps(fields[2], fields[3]),
     })
     :propose => :propose(Amendment {
       id: try Name.of(fields[0]),
       flight: try Name.of(fields[1]),
       base: try Base.of(try parse_number(fields[2])),
       route: try Route.of(fields[3]),
-      fuel: try Amount.of(try parse_number(fields[4])),
-      minutes: try Amount.of(try parse_number(fields[5])),
+      figures: Figures { fuel: try parse_amount(fields[4]), minutes: try parse_amount(fields[5]) },
     })
     :deliver => :deliver(try MessageNumber.of(try parse_number(fields[0])))
     :drop => :drop(try MessageNumber.of(try parse_number(fields[0])))
@@ -84,12 +84,15 @@ fn parse_fields(word: Word, fields: [Str]) -> Event? {
     :heal => :heal
     :show => :show(try Node.from_name(fields[0]))
     :consult => :consult(try Role.from_name(fields[0]))
-    :caps => :caps(try Name.of(fields[0]), Caps {
-      fuel: try Amount.of(try parse_number(fields[1])),
-      duty: try Amount.of(try parse_number(fields[2])),
-    })
+    :caps => :caps(try Name.of(fields[0]), try parse_caps(fields[1], fields[2]))
   }
 }
+
+fn parse_caps(fuel: Str, duty: Str) -> Caps? {
+  Caps { max_fuel: try parse_amount(fuel), max_minutes: try parse_amount(duty) }
+}
+
+fn parse_amount(field: Str) -> Amount? { Amount.of(try parse_number(field)) }
 
 fn parse_number(field: Str) -> u64? {
   if field.size > 1 and field.starts_with("0") { return none }

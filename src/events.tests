@@ -9,7 +9,7 @@ test parse {
   "restart fuel"          => :restart(:participant(:fuel))
   "show crew"             => :show(:participant(:crew))
   "consult fuel"          => :consult(:fuel)
-  "caps b 0 1000000"      => :caps("b", Caps { fuel: 0, duty: 1_000_000 })
+  "caps b 0 1000000"      => :caps("b", Caps { max_fuel: 0, max_minutes: 1_000_000 })
   "split crew coord fuel" => :split([:participant(:crew), :coord, :participant(:fuel)])
 }
 
@@ -17,9 +17,9 @@ test "a flight starts unlocked, at revision 1" {
   expect parse("flight b - 0 1000000") == :flight("b", Flight {
     revision: 1,
     route: "-",
+    figures: none,
     lock: none,
-    fuel_cap: 0,
-    duty_cap: 1_000_000,
+    caps: Caps { max_fuel: 0, max_minutes: 1_000_000 },
   })
 }
 
@@ -27,8 +27,13 @@ test "every field of a proposal may be at its limit" {
   id = "aZ09".repeat(4)
   flight = "F".repeat(16)
   route = "aZ9-".repeat(50)
-  expect parse("propose {id} {flight} 999999 {route} 1000000 0")
-    == :propose(Amendment { id, flight, base: 999_999, route, fuel: 1_000_000, minutes: 0 })
+  expect parse("propose {id} {flight} 999999 {route} 1000000 0") == :propose(Amendment {
+    id,
+    flight,
+    base: 999_999,
+    route,
+    figures: Figures { fuel: 1_000_000, minutes: 0 },
+  })
 }
 
 test "too few fields are missing, even if those that are there are bad" {

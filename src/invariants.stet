@@ -4,7 +4,7 @@ import ./cluster { Cluster }
 import ./coordinator { Coordinator, keeps_records }
 import ./participant { Participant, has_new_caps, keeps_flights, keeps_states }
 import ./promises { clashes_with, is_flyable, is_replaced, is_source, keeps_set_ups }
-import ./protocol { Caps, Decision, Effect, Message, Name, Role }
+import ./protocol { Caps, Decision, Effect, Flight, Message, Name, Role }
 
 // Whether the amendment can never be committed. After a veto, the coordinator may still have it
 // open and hold the yes of a participant that has since followed a peer's abort.
@@ -32,8 +32,8 @@ pub spec fn has_checked_promises(
     is_doomed(id, coord, nodes)
       or (is_coord_down and coord.records.get(id)?.decision is none)
       or (node.flights.get(amendment.flight) is some(flight)
-        and (node.role != :fuel or amendment.fuel <= flight.fuel_cap)
-        and (node.role != :crew or amendment.minutes <= flight.duty_cap))
+        and (node.role != :fuel or amendment.figures.fuel <= flight.caps.max_fuel)
+        and (node.role != :crew or amendment.figures.minutes <= flight.caps.max_minutes))
   }
 }
 
@@ -100,7 +100,7 @@ pub proof fn message_keeps_routes(
 }
 
 // Whether each amendment that's active here is committed, and has moved its flight past its base.
-// Until the next one is active, the flight has its needs.
+// Until the next one is active, the flight has its figures.
 pub spec fn has_applied_active(node: Participant, coord: Coordinator) -> Bool {
   every id, state in node.states {
     if state == :active {
@@ -109,7 +109,7 @@ pub spec fn has_applied_active(node: Participant, coord: Coordinator) -> Bool {
         and node.flights.get(record.amendment.flight) is some(flight)
         and flight.revision > record.amendment.base
         and (flight.revision > record.amendment.base + 1
-          or (flight.fuel == record.amendment.fuel and flight.minutes == record.amendment.minutes))
+          or flight.figures == record.amendment.figures)
     }
   }
 }
@@ -140,13 +140,15 @@ pub spec fn are_safe_to_send(
   }
 }
 
+spec fn is_over(flight: Flight, caps: Caps) -> Bool {
+  flight.figures is some(flown) and not flown.are_within(caps)
+}
+
 // So R16 only has to look at each participant's route and lock, and not at the whole history.
 pub proof fn clashes_are_flown_or_prepared(cluster: Cluster, name: Name, caps: Caps) {
   require every node in cluster.participants { node.flights.has(name) }
 
-  spec is_flown_over = any node in cluster.participants {
-    node.flights[name].fuel > caps.fuel or node.flights[name].minutes > caps.duty
-  }
+  spec is_flown_over = any node in cluster.participants { is_over(node.flights[name], caps) }
 
   claim if is_flown_over {
     any id: Name { clashes_with(cluster, id, name, caps) }
@@ -154,8 +156,7 @@ pub proof fn clashes_are_flown_or_prepared(cluster: Cluster, name: Name, caps: C
     prove every node in cluster.participants {
       every id: Name {
         flight = node.flights[name]
-        if is_source(cluster.coord, id, name, flight)
-            and (flight.fuel > caps.fuel or flight.minutes > caps.duty) {
+        if is_source(cluster.coord, id, name, flight) and is_over(flight, caps) {
           clashes_with(cluster, id, name, caps)
         }
       }

@@ -15,7 +15,9 @@ pub fn state_line(node: Node, id: Name, change: Change) -> Text {
   "state {node.name()} {id} {state}"
 }
 
-pub fn caps_line(name: Name, caps: Caps) -> Text { "caps {name} {caps.fuel} {caps.duty}" }
+pub fn caps_line(name: Name, caps: Caps) -> Text {
+  "caps {name} {caps.max_fuel} {caps.max_minutes}"
+}
 
 pub fn sent_line(number: Int, message: Message) -> Text {
   kind_and_id = match message {

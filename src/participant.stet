@@ -82,14 +82,12 @@ pub spec fn keeps_flights(
   (every name, _ in after.flights { before.flights.has(name) })
     and every name, was in before.flights {
       after.flights.get(name) is some(now)
-        and now.fuel_cap == was.fuel_cap
-        and now.duty_cap == was.duty_cap
+        and now.caps == was.caps
         and if told == :commit and was.lock == about {
           before.prepared.get(about) is some(amendment)
             and now.revision == amendment.base + 1
             and now.route == amendment.route
-            and now.fuel == amendment.fuel
-            and now.minutes == amendment.minutes
+            and now.figures == amendment.figures
         } else {
           now == Flight { ..was, lock: now.lock }
         }
@@ -108,7 +106,7 @@ pub spec fn has_new_caps(before: Participant, after: Participant, name: Name, ca
     and identical(after.states, before.states)
     and identical(after.prepared, before.prepared)
     and after.promised == before.promised
-    and after.flights.get(name) == Flight { ..was, fuel_cap: caps.fuel, duty_cap: caps.duty }
+    and after.flights.get(name) == Flight { ..was, caps }
     and every other: Name {
       other == name or after.flights.get(other) == before.flights.get(other)
     }
@@ -129,8 +127,7 @@ pub fn Participant.set_caps(edit self, name: Name, caps: Caps) {
   claim has_new_caps(old self, self, name, caps)
 
   edit flight = @flights.get(name) else panic("a flight that gets new caps has been set up")
-  flight.fuel_cap = caps.fuel
-  flight.duty_cap = caps.duty
+  flight.caps = caps
 }
 
 // Returns no effects if the request is ignored.
@@ -340,10 +337,8 @@ fn Participant.settle(edit self, id: Name, outcome: ParticipantState) {
     edit flight = @flights.get(amendment.flight) else panic("a prepared flight has been set up")
     flight.lock = none
     if outcome == :active {
-      flight.revision = amendment.base + 1
       flight.route = amendment.route
-      flight.fuel = amendment.fuel
-      flight.minutes = amendment.minutes
+      (flight.revision, flight.figures) = (u32(amendment.base + 1), amendment.figures)
     }
   }
 }

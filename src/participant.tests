@@ -1,5 +1,13 @@
-const filed = Flight { route: "AA-BB", fuel_cap: 100, duty_cap: 60 }
-const amended = Flight { ..filed, revision: 2, route: "AA-CC", fuel: 100, minutes: 60 }
+import ./protocol { Figures }
+
+const filed = Flight { route: "AA-BB", caps: Caps { max_fuel: 100, max_minutes: 60 } }
+
+const amended = Flight {
+  ..filed,
+  revision: 2,
+  route: "AA-CC",
+  figures: Figures { fuel: 100, minutes: 60 },
+}
 
 fn fuel_planner() -> Participant {
   var planner = Participant(:fuel)
@@ -9,7 +17,13 @@ fn fuel_planner() -> Participant {
 }
 
 fn prepare(id: Name, flight: Name = "BA1", fuel: protocol.Amount = 100) -> Request {
-  :prepare(Frozen.of(Amendment { id, flight, base: 1, route: "AA-CC", fuel, minutes: 60 }))
+  :prepare(Frozen.of(Amendment {
+    id,
+    flight,
+    base: 1,
+    route: "AA-CC",
+    figures: Figures { fuel, minutes: 60 },
+  }))
 }
 
 fn became(id: Name, change: Change) -> Effect { :changed(:participant(:fuel), id, change) }

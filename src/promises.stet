@@ -13,8 +13,7 @@ pub spec fn is_source(coord: Coordinator, id: Name, name: Name, flight: Flight) 
     and record.amendment.flight == name
     and record.amendment.base + 1 == flight.revision
     and record.amendment.route == flight.route
-    and record.amendment.fuel == flight.fuel
-    and record.amendment.minutes == flight.minutes
+    and flight.figures == record.amendment.figures
 }
 
 // Whether every participant has moved on to a later revision than this amendment's.
@@ -28,7 +27,8 @@ pub spec fn is_replaced(amendment: Amendment, nodes: [Participant; 3]) -> Bool {
 pub spec fn is_flyable(amendment: Amendment, nodes: [Participant; 3]) -> Bool {
   at_fuel = nodes[Int(Role.fuel)].flights.get(amendment.flight) else return false
   at_crew = nodes[Int(Role.crew)].flights.get(amendment.flight) else return false
-  amendment.fuel <= at_fuel.fuel_cap and amendment.minutes <= at_crew.duty_cap
+  amendment.figures.fuel <= at_fuel.caps.max_fuel
+    and amendment.figures.minutes <= at_crew.caps.max_minutes
 }
 
 // The message that this event would get through to its receiver, if there is one.
@@ -89,8 +89,7 @@ pub spec fn keeps_set_ups(before: [Participant; 3], after: [Participant; 3]) -> 
   every at, node in before {
     every name, was in node.flights {
       after[at].flights.get(name) is some(now)
-        and now.fuel_cap == was.fuel_cap
-        and now.duty_cap == was.duty_cap
+        and now.caps == was.caps
         and (now.revision > was.revision
           or (now.revision == was.revision and now.route == was.route))
     }
@@ -111,14 +110,15 @@ pub spec fn clashes_with(cluster: Cluster, id: Name, name: Name, caps: Caps) -> 
   record = cluster.coord.records.get(id) else return false
   amendment = record.amendment.value
   amendment.flight == name and match record.decision {
-    some(:commit) => not is_replaced(amendment, cluster.participants)
-      and (amendment.fuel > caps.fuel or amendment.minutes > caps.duty)
+    some(:commit) =>
+      not is_replaced(amendment, cluster.participants) and not amendment.figures.are_within(caps)
     some(:abort) => false
     none => not cluster.network.is_down(:coord)
       and (every node in cluster.participants { node.states.get(id) != :aborted })
-      and ((cluster.participants[Int(Role.fuel)].prepared.has(id) and amendment.fuel > caps.fuel)
+      and ((cluster.participants[Int(Role.fuel)].prepared.has(id)
+          and amendment.figures.fuel > caps.max_fuel)
         or (cluster.participants[Int(Role.crew)].prepared.has(id)
-          and amendment.minutes > caps.duty))
+          and amendment.figures.minutes > caps.max_minutes))
   }
 }
 

@@ -10,42 +10,36 @@ pub const max_route_size = 200
 pub type Route = Text
   where 1 <= it.size <= max_route_size and it.bytes.all(b => is_alphanumeric(b) or b == '-')
 
-// This is 32 bits to keep a Flight small. With an Int, flights take a tenth more memory.
+// These two are 32 bits to keep a Flight small.
 pub type Amount = u32 where it <= 1_000_000
+pub type Revision = u32 where 1 <= it <= 1_000_000
 
 pub type Base = Int where 1 <= it <= 999_999
-pub type Revision = Int where 1 <= it <= 1_000_000
 
 fn is_alphanumeric(byte: u8) -> Bool { byte.is_letter() or byte.is_digit() }
 
-pub data Amendment {
-  id: Name,
-  flight: Name,
-  base: Base,
-  route: Route,
-  fuel: Amount,
-  minutes: Amount,
+// What a route needs, and the most that a flight's aircraft and crew allow.
+pub data Figures { fuel: Amount, minutes: Amount }
+pub data Caps { max_fuel: Amount, max_minutes: Amount }
+
+pub spec fn Figures.are_within(self, caps: Caps) -> Bool {
+  @fuel <= caps.max_fuel and @minutes <= caps.max_minutes
 }
 
+pub data Amendment { id: Name, flight: Name, base: Base, route: Route, figures: Figures }
+
 // One participant's copy of a flight. `lock` is the ID of the amendment that's prepared for it.
+// Figures come from an amendment, so the first route has none.
 pub data Flight {
   revision: Revision = 1,
   route: Route,
-
-  // What the route needs, as its amendment gave them. Nobody gives them for the first route.
-  fuel: Amount = 0,
-  minutes: Amount = 0,
-
+  figures: Figures? = none,
   lock: Name? = none,
-  fuel_cap: Amount,
-  duty_cap: Amount,
-}
+  caps: Caps,
+} where (figures is none) == (revision == 1)
 
 // A flight as it's set up.
-pub type NewFlight = Flight
-  where it.revision == 1 and it.fuel == 0 and it.minutes == 0 and it.lock is none
-
-pub data Caps { fuel: Amount, duty: Amount }
+pub type NewFlight = Flight where it.revision == 1 and it.lock is none
 
 pub type Vote = yes | no
 pub type Decision = commit | abort

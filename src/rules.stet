@@ -1,5 +1,7 @@
 // The protocol's three decisions, as pure functions. Their claims are P1, P2 and P3 of SPEC.md.
-import ./protocol { Amendment, Caps, Decision, Flight, ParticipantState, Reason, Role, Vote }
+import ./protocol {
+  Amendment, Caps, Decision, Figures, Flight, ParticipantState, Reason, Role, Vote,
+}
 
 const timeout_age = 3
 
@@ -14,10 +16,9 @@ pub fn vote(role: Role, flight: Flight, amendment: Amendment) -> Verdict {
   spec is_current = amendment.base == flight.revision
   spec passes_own_check = match role {
     :dispatch => amendment.route != flight.route
-      or (flight.revision > 1 and amendment.fuel != flight.fuel)
-      or (flight.revision > 1 and amendment.minutes != flight.minutes)
-    :fuel => amendment.fuel <= flight.fuel_cap
-    :crew => amendment.minutes <= flight.duty_cap
+      or (flight.revision > 1 and flight.figures != amendment.figures)
+    :fuel => amendment.figures.fuel <= flight.caps.max_fuel
+    :crew => amendment.figures.minutes <= flight.caps.max_minutes
   }
 
   spec fails_only_own_check = is_free and is_current and not passes_own_check
@@ -33,16 +34,29 @@ pub fn vote(role: Role, flight: Flight, amendment: Amendment) -> Verdict {
   if amendment.base != flight.revision { return :no(:stale) }
   match role {
     :dispatch if is_unchanged(flight, amendment) => :no(:unchanged)
-    :fuel if amendment.fuel > flight.fuel_cap => :no(:fuel)
-    :crew if amendment.minutes > flight.duty_cap => :no(:duty)
+    :fuel if is_over_own_cap(role, amendment.figures, flight.caps) => :no(:fuel)
+    :crew if is_over_own_cap(role, amendment.figures, flight.caps) => :no(:duty)
     :dispatch | :fuel | :crew => :yes
   }
 }
 
 // The first route has no figures to compare.
 fn is_unchanged(flight: Flight, amendment: Amendment) -> Bool {
-  if amendment.route != flight.route { return false }
-  flight.revision == 1 or (amendment.fuel == flight.fuel and amendment.minutes == flight.minutes)
+  amendment.route == flight.route
+    and (flight.figures is none or flight.figures == amendment.figures)
+}
+
+// Whether these figures are over the cap that this participant checks (R4, R16).
+pub fn is_over_own_cap(role: Role, figures: Figures, caps: Caps) -> Bool {
+  match role {
+    :dispatch => false
+    :fuel => figures.fuel > caps.max_fuel
+    :crew => figures.minutes > caps.max_minutes
+  }
+}
+
+pub fn is_over_either_cap(figures: Figures, caps: Caps) -> Bool {
+  is_over_own_cap(:fuel, figures, caps) or is_over_own_cap(:crew, figures, caps)
 }
 
 // The decision function (R6). Returns none if the amendment stays open.
@@ -87,8 +101,8 @@ pub proof fn unflyable_route_is_never_committed(
   }
 
   claim if decide(votes, age) == :commit {
-    amendment.fuel <= copies[Int(Role.fuel)].fuel_cap
-      and amendment.minutes <= copies[Int(Role.crew)].duty_cap
+    amendment.figures.fuel <= copies[Int(Role.fuel)].caps.max_fuel
+      and amendment.figures.minutes <= copies[Int(Role.crew)].caps.max_minutes
       and every flight in copies { flight.revision == amendment.base }
   }
 }
@@ -100,10 +114,9 @@ pub proof fn amendment_that_fits_a_swap_passes(
   swapped: Caps,
   amendment: Amendment,
 ) {
-  require flight.revision > 1 and (flight.fuel > swapped.fuel or flight.minutes > swapped.duty)
+  require flight.figures is some(flown) and not flown.are_within(swapped)
   require flight.lock is none and amendment.base == flight.revision
-  require amendment.fuel <= min(flight.fuel_cap, swapped.fuel)
-  require amendment.minutes <= min(flight.duty_cap, swapped.duty)
+  require amendment.figures.are_within(flight.caps) and amendment.figures.are_within(swapped)
 
   claim every role: Role { vote(role, flight, amendment) == :yes }
 }

@@ -1,15 +1,18 @@
-const flight = Flight { route: "AA-BB", fuel_cap: 100, duty_cap: 60 }
+const flight = Flight { route: "AA-BB", caps: Caps { max_fuel: 100, max_minutes: 60 } }
 
 const at_caps = Amendment {
   id: "A1",
   flight: "BA1",
   base: 1,
   route: "AA-CC",
-  fuel: 100,
-  minutes: 60,
+  figures: Figures { fuel: 100, minutes: 60 },
 }
 
-const bad_for_all = Amendment { ..at_caps, route: "AA-BB", fuel: 101, minutes: 61 }
+const bad_for_all = Amendment {
+  ..at_caps,
+  route: "AA-BB",
+  figures: Figures { fuel: 101, minutes: 61 },
+}
 
 test "an amendment that's exactly at the caps gets a yes" {
   expect vote(each(Role.all), flight, at_caps) == :yes
@@ -22,12 +25,20 @@ test "each role makes its own check" {
 }
 
 test "past revision 1, a route is unchanged only with both of its figures" {
-  amended = Flight { ..flight, revision: 2, route: "AA-CC", fuel: 100, minutes: 60 }
+  amended = Flight {
+    ..flight,
+    revision: 2,
+    route: "AA-CC",
+    figures: Figures { fuel: 100, minutes: 60 },
+  }
+
   repeat = Amendment { ..at_caps, base: 2 }
   expect vote(:dispatch, amended, repeat) == :no(:unchanged)
   expect vote(:dispatch, amended, Amendment { ..repeat, route: "AA-DD" }) == :yes
-  expect vote(:dispatch, amended, Amendment { ..repeat, fuel: each(99, 101) }) == :yes
-  expect vote(:dispatch, amended, Amendment { ..repeat, minutes: each(59, 61) }) == :yes
+
+  (fuel, minutes) = each((99, 60), (101, 60), (100, 59), (100, 61))
+  figures = Figures { fuel: u32(fuel), minutes: u32(minutes) }
+  expect vote(:dispatch, amended, Amendment { ..repeat, figures }) == :yes
 }
 
 test "busy comes before stale, and stale before the role's check" {

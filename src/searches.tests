@@ -29,7 +29,7 @@ fn Run.step(edit self, line: Str) -> ignorable List<Text> {
   delivered: Text? = if event is :deliver(number) and arrived { @sent[number - 1] } else { none }
   match event {
     _ if answers[0].starts_with("refused") => {}
-    :flight(name, flight) => @caps[name] = Caps { fuel: flight.fuel_cap, duty: flight.duty_cap }
+    :flight(name, flight) => @caps[name] = flight.caps
     :caps(name, caps) => @caps[name] = caps
     else => {}
   }
@@ -86,15 +86,13 @@ fn Run.expect_aborts_stand(self, before: Participant, after: Participant) {
 
 // P10, and the hazard in SPEC.md's Purpose.
 fn Run.expect_within_caps(self, node: Participant) {
-  for name, flight in node.flights {
-    expect Caps { fuel: flight.fuel_cap, duty: flight.duty_cap } == @caps[name]
-  }
+  for name, flight in node.flights { expect flight.caps == @caps[name] }
 
   for id, state in node.states {
     amendment = @nodes.coord.records[id].amendment
     if state != :active or node.flights[amendment.flight].revision > amendment.base + 1 { continue }
     caps = @caps[amendment.flight]
-    expect amendment.fuel <= caps.fuel and amendment.minutes <= caps.duty
+    expect amendment.figures.fuel <= caps.max_fuel and amendment.figures.minutes <= caps.max_minutes
   }
 }
 
