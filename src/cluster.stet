@@ -1,6 +1,6 @@
 // The four nodes and the network between them, stepped one event at a time.
 import ./coordinator { Coordinator }
-import ./events { Event, MessageNumber }
+import ./events { Event, MessageNumber, Refusal }
 import ./invariants {
   are_safe_to_send, can_catch_up, clashes_are_flown_or_prepared, has_applied_active,
   has_checked_promises, is_in_step, is_doomed, is_safe_to_deliver, message_keeps_caps_met,
@@ -78,9 +78,6 @@ pub type Cluster {
     if slot is some(message) { is_safe_to_deliver(message, @coord, @participants) }
   }
 
-// An event is refused before it has changed anything.
-type Refusal = exists | down | up | conflict | unknown | missing | unflyable
-
 pub fn Cluster.new() -> Cluster {
   Cluster {
     coord: Coordinator(),
@@ -126,17 +123,17 @@ pub fn Cluster.apply(edit self, event: Event) -> List<Text> {
     :restart(node) => @restart(node)
     :split(side) => {
       @network.split(side)
-      ["split"]
+      [output.split_line]
     }
     :heal => {
       @network.heal()
-      ["healed"]
+      [output.healed_line]
     }
     :show(node) => @show(node)
     :consult(role) => @consult(role)
     :caps(name, caps) => [@set_caps(name, caps)]
   } catch refusal {
-    ["refused {refusal.name}"]
+    [output.refused_line(refusal)]
   }
 }
 
@@ -163,7 +160,7 @@ fn Cluster.add_flight(edit self, name: Name, flight: NewFlight) -> Text {
     node.add_flight(name, flight)
   }
 
-  "flight {name} {flight.revision}"
+  output.flight_line(name, flight.revision)
 }
 
 // R15.
@@ -239,7 +236,7 @@ fn Cluster.propose(edit self, amendment: Amendment) -> List<Text> {
   if @network.is_down(:coord) { fail Refusal.down }
   if @coord.records.get(amendment.id) is some(record) {
     if record.amendment.value != amendment { fail Refusal.conflict }
-    return ["already {amendment.id} {output.coordinator_state(record.decision)}"]
+    return [output.already_line(amendment.id, record.decision)]
   }
 
   if not @has_flight(amendment.flight) { fail Refusal.unknown }
@@ -255,7 +252,7 @@ fn Cluster.deliver(edit self, number: MessageNumber) -> List<Text> {
   claim keeps_set_ups(old @participants, @participants)
 
   message = @network.message(number) else fail Refusal.missing
-  if @network.is_blocked(message) { return ["blocked {number}"] }
+  if @network.is_blocked(message) { return [output.blocked_line(number)] }
 
   effects = match message {
     :reply(role, id, reply) => @coord.receive(role, id, reply)
@@ -266,7 +263,7 @@ fn Cluster.deliver(edit self, number: MessageNumber) -> List<Text> {
     proof reply_keeps_caps_met(old self, @coord)
   }
 
-  if effects.is_empty() { ["ignored {number}"] } else { @carry_out(effects) }
+  if effects.is_empty() { [output.ignored_line(number)] } else { @carry_out(effects) }
 }
 
 // This is a function so that it can have claims. Unless it's `inline`, every message is copied as
@@ -315,7 +312,7 @@ inline fn Cluster.pass_to_participant(edit self, role: Role, message: Message) -
 
 fn Cluster.drop(edit self, number: MessageNumber) -> Text {
   if not @network.drop(number) { fail Refusal.missing }
-  "dropped {number}"
+  output.dropped_line(number)
 }
 
 // R9.
@@ -327,7 +324,7 @@ fn Cluster.tick(edit self, node: Node) -> List<Text> {
     :participant(role) => @participants[Int(role)].tick()
   }
 
-  if effects.is_empty() { ["idle {node.name()}"] } else { @carry_out(effects) }
+  if effects.is_empty() { [output.idle_line(node)] } else { @carry_out(effects) }
 }
 
 // R11.
@@ -335,7 +332,7 @@ fn Cluster.consult(edit self, role: Role) -> List<Text> {
   if @network.is_down(:participant(role)) { fail Refusal.down }
 
   effects = @participants[Int(role)].consult()
-  if effects.is_empty() { ["idle {role.name}"] } else { @carry_out(effects) }
+  if effects.is_empty() { [output.idle_line(:participant(role))] } else { @carry_out(effects) }
 }
 
 fn Cluster.crash(edit self, node: Node) -> Text {
@@ -343,7 +340,7 @@ fn Cluster.crash(edit self, node: Node) -> Text {
 
   @network.take_down(node)
   if node is :coord { @coord.crash() }
-  "crashed {node.name()}"
+  output.crashed_line(node)
 }
 
 // R10.
@@ -351,19 +348,18 @@ fn Cluster.restart(edit self, node: Node) -> List<Text> {
   if not @network.is_down(node) { fail Refusal.up }
 
   @network.bring_up(node)
-  var lines: List<Text> = ["restarted {node.name()}"]
+  var lines: List<Text> = [output.restarted_line(node)]
   if node is :coord { lines += @carry_out(@coord.restart()) }
   lines
 }
 
 fn Cluster.show(self, node: Node) -> List<Text> {
-  status = if @network.is_down(node) { "down" } else { "up" }
   details = match node {
     :coord => output.coordinator_lines(@coord)
     :participant(role) => output.participant_lines(@participants[Int(role)])
   }
 
-  ["node {node.name()} {status}"] + details
+  [output.node_line(node, @network.is_down(node))] + details
 }
 
 // Puts a node's messages in the pool, and returns a line for each of its effects.
@@ -372,9 +368,9 @@ fn Cluster.carry_out(edit self, effects: [Effect]) -> List<Text> {
 
   effects.map(effect => match effect {
     :changed(node, id, change) => output.state_line(node, id, change)
-    :voted(id, role, vote) => "vote {id} {role.name} {vote.name}"
-    :acked(id, role) => "acked {id} {role.name}"
-    :waiting(role, id, peer) => "waiting {role.name} {id} {peer.name}"
+    :voted(id, role, vote) => output.vote_line(id, role, vote)
+    :acked(id, role) => output.acked_line(id, role)
+    :waiting(role, id, peer) => output.waiting_line(role, id, peer)
     :sent(message) => output.sent_line(@network.send(message), message)
   })
 }

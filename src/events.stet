@@ -23,6 +23,9 @@ pub type Event =
 
 pub type BadLine = missing | malformed
 
+// An event is refused before it has changed anything.
+pub type Refusal = exists | down | up | conflict | unknown | missing | unflyable
+
 // The word that begins an event, and how many fields follow it.
 table Word | min_fields: Int | max_fields: Int {
   flight   | 4               | 4

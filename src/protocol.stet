@@ -98,7 +98,7 @@ pub type Effect =
   | sent(Message)
 
 // The amendment that a request is about.
-pub spec fn Request.id(self) -> Name {
+pub fn Request.id(self) -> read Name {
   match self {
     :prepare(amendment) => amendment.id
     :decision(id, _) => id
@@ -113,7 +113,7 @@ pub spec fn Remark.told_decision(self) -> Decision? {
   if self is :decision(decision) { decision } else { none }
 }
 
-pub spec fn Message.id(self) -> Name {
+pub fn Message.id(self) -> read Name {
   match self {
     :request(_, request) => request.id()
     :reply(_, id, _) | :remark(_, _, id, _) => id
