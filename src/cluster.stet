@@ -3,7 +3,7 @@ import ./coordinator { Coordinator }
 import ./events { Event, MessageNumber, Refusal }
 import ./invariants {
   are_safe_to_send, can_catch_up, clashes_are_flown_or_prepared, has_applied_active,
-  has_checked_promises, is_in_step, is_doomed, is_safe_to_deliver, message_keeps_caps_met,
+  has_checked_promises, is_in_step, is_doomed, is_safe_to_deliver, same_caps_stay_met,
   message_keeps_routes, new_caps_are_safe, reply_keeps_caps_met, same_revision_is_same_route,
 }
 import ./network { Network }
@@ -95,7 +95,7 @@ pub fn Cluster.apply(edit self, event: Event) -> List<Text> {
   claim keeps_outcomes(old @participants, @participants)
 
   // So the amendment and the caps that it's checked against are the ones that the events gave.
-  claim records_as_proposed(old @coord, @coord, event)
+  claim records_as_proposed(old @coord, @coord, event) by { cases event }
   claim flights_as_set_up(old @participants, @participants, event)
   claim event is :caps(_, _) or keeps_set_ups(old @participants, @participants)
 
@@ -160,6 +160,7 @@ fn Cluster.add_flight(edit self, name: Name, flight: NewFlight) -> Text {
     node.add_flight(name, flight)
   }
 
+  proof same_caps_stay_met(old self, @participants)
   output.flight_line(name, flight.revision)
 }
 
@@ -296,7 +297,7 @@ inline fn Cluster.pass_to_participant(edit self, role: Role, message: Message) -
       or (told is not none and held == id)
   }
 
-  proof message_keeps_caps_met(old self, @participants)
+  proof same_caps_stay_met(old self, @participants)
   prove has_applied_active(after, @coord)
   prove every other in old @participants {
     every name: Name {

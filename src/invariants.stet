@@ -211,8 +211,8 @@ pub proof fn new_caps_are_safe(before: Cluster, after: [Participant; 3], name: N
   }
 }
 
-// A message changes no cap, and revives no amendment that's doomed or replaced.
-pub proof fn message_keeps_caps_met(before: Cluster, after: [Participant; 3]) {
+// A message or a new flight changes no cap, and revives no amendment that's doomed or replaced.
+pub proof fn same_caps_stay_met(before: Cluster, after: [Participant; 3]) {
   require keeps_set_ups(before.participants, after)
   require every at, node in before.participants {
     every id: Name {
