@@ -97,7 +97,8 @@ fn parse_caps(fuel: Str, duty: Str) -> Caps? {
 
 fn parse_amount(field: Str) -> Amount? { Amount.of(try parse_number(field)) }
 
-fn parse_number(field: Str) -> u64? {
+// Nearly every line has a number, so this is `inline` for speed.
+inline fn parse_number(field: Str) -> u64? {
   if field.size > 1 and field.starts_with("0") { return none }
   field.to_u64()
 }
