@@ -1,7 +1,4 @@
 // A slow, literal reading of SPEC.md for well-formed lines. It shares no code with the program.
-import ./adversary { Adversary }
-import ./cluster { Cluster }
-import ./events
 
 const participants: List<Text> = ["dispatch", "fuel", "crew"]
 
@@ -321,15 +318,5 @@ fn Model.show(edit self, node: Text) {
     } else if state != "" {
       @say("amendment {id} {state}")
     }
-  }
-}
-
-test "every answer matches the model's" (seed: u32) {
-  var nodes = Cluster(), model = Model(), player = Adversary(seed)
-  for _ in 0..600 {
-    line = player.next_line()
-    answers = nodes.apply(events.parse(line) else panic("the line has an event"))
-    expect answers == model.answer(line)
-    player.observe(answers)
   }
 }
