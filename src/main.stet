@@ -45,7 +45,7 @@ fn answer_events() uses Stdin, Console, Stdout.flush {
   }
 }
 
-fn main() -> u8 {
+pub fn main() -> u8 {
   if not Env.args().is_empty() { return io.report(2, "usage") }
 
   answer_events() catch Stop(stop) {
