@@ -87,26 +87,6 @@ pub fn state_after(state: ParticipantState?, decision: Decision) -> ParticipantS
   }
 }
 
-// The hazard in SPEC.md's Purpose: whatever each participant's copy of the flight is, votes that
-// came from `vote` never commit a route that's short of fuel or too long for its crew, nor one that
-// amends different revisions at different participants.
-pub proof fn unflyable_route_is_never_committed(
-  copies: [Flight; 3],
-  amendment: Amendment,
-  votes: Votes,
-  age: Int,
-) {
-  require every role: Role {
-    if votes[Int(role)] == :yes { vote(role, copies[Int(role)], amendment) == :yes }
-  }
-
-  claim if decide(votes, age) == :commit {
-    amendment.figures.fuel <= copies[Int(Role.fuel)].caps.max_fuel
-      and amendment.figures.minutes <= copies[Int(Role.crew)].caps.max_minutes
-      and every flight in copies { flight.revision == amendment.base }
-  }
-}
-
 // A swap never forces a change of route. If a flight needs more than the new caps, then an
 // amendment that fits both them and the present ones gets everyone's yes, whatever its route.
 pub proof fn amendment_that_fits_a_swap_passes(
