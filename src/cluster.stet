@@ -95,7 +95,10 @@ pub fn Cluster.apply(edit self, event: Event) -> List<Text> {
   claim keeps_outcomes(old @participants, @participants)
 
   // So the amendment and the caps that it's checked against are the ones that the events gave.
-  claim records_as_proposed(old @coord, @coord, event) by { cases event }
+  claim records_as_proposed(old @coord, @coord, event) by {
+    cases event  // Without this, the proof needs the longer search.
+  }
+
   claim flights_as_set_up(old @participants, @participants, event)
   claim event is :caps(_, _) or keeps_set_ups(old @participants, @participants)
 

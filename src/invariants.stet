@@ -96,6 +96,7 @@ pub proof fn message_keeps_routes(
   claim can_catch_up(after, other, name)
   claim can_catch_up(other, after, name)
 
+  // A commit rests on everyone's yes.
   if told == :commit and before.flights.get(name)?.lock == id { prove other.promised.has(id) }
 }
 
